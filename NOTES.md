@@ -1,0 +1,15 @@
+# Notes
+
+## Open questions
+- **Which repairs are legal?** The spec says "fixed stick positions". We take it that every symbol keeps its place, a digit stays a digit and a sign stays a sign. So nobody may add or remove a symbol, read `+` less its bar as `1`, make `≠` or turn the card over.
+- **Are `5 = 5 = 5`, `05 + 3 = 8`, `3 / 2 × 4 = 6` and `2 − 5 + 7 = 4` true in whole-number arithmetic?** A table could argue either way. We call them arguable, and discard any puzzle that can be turned into one, so the key is complete however the host would rule.
+
+## Rules that must always hold
+1. The equation on the front of a card is false.
+2. Every answer is true in whole numbers, uses the same number of sticks, and takes exactly the stated number of moves.
+3. Nobody can fix a puzzle in fewer moves than its card says.
+4. Nobody finds a legal repair that isn't in the key.
+5. Following the arrows on a card's back turns its front into the answer.
+6. A repair is graded higher when a stick travels between symbols or a sign changes.
+
+## Other rules
