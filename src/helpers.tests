@@ -1,0 +1,8 @@
+import ./symbols { Row, Symbol }
+
+// Reads a row such as "12 − 5 = 7".
+pub fn row(text: Str) -> Row {
+  text.replace(" ", "").char_list().map(char => {
+    Symbol.all.first_where(symbol => symbol.glyph == "{char}") else panic("not a symbol")
+  })
+}
