@@ -1,10 +1,12 @@
 // Finds every row that can be made by moving a given number of sticks.
-import ./symbols { Row, Symbol, stick_count }
+import ./symbols { Row, Symbol }
 
 // Whether both rows have digits in the same places, and signs in the same places.
 pub spec fn has_same_layout(a: [Symbol], b: [Symbol]) -> Bool {
   a.size == b.size and every i in 0..a.size { a[i].is_digit() == b[i].is_digit() }
 }
+
+pub spec fn sticks_in(row: [Symbol]) -> Int { row.sum(symbol => symbol.slots.size) }
 
 // The number of sticks that have to be picked up from `start` to make `end`.
 pub spec fn sticks_lifted(start: [Symbol], end: [Symbol]) -> Int {
@@ -25,14 +27,14 @@ spec fn is_reached(start: [Symbol], end: [Symbol], lifts: Int, lays: Int) -> Boo
 // Whether it takes exactly this many moves to turn `start` into `end`.
 pub spec fn is_moves_away(start: [Symbol], end: [Symbol], moves: Int) -> Bool {
   has_same_layout(start, end)
-    and stick_count(start) == stick_count(end)
+    and sticks_in(start) == sticks_in(end)
     and sticks_lifted(start, end) == moves
 }
 
 // The sticks that stay where they are can be counted from either row.
 proof fn unmoved_sticks_agree(a: [Symbol], b: [Symbol]) {
   require a.size == b.size
-  claim stick_count(a) - sticks_lifted(a, b) == stick_count(b) - sticks_lifted(b, a)
+  claim sticks_in(a) - sticks_lifted(a, b) == sticks_in(b) - sticks_lifted(b, a)
 
   if a.is_empty() { return }
   last = a.size - 1

@@ -1,0 +1,57 @@
+// A false equation together with all its repairs. Everything that's printed comes from a Puzzle,
+// and only `Puzzle.check` can make one.
+import ./arithmetic { judge }
+import ./repair { Effort, Repair }
+import ./search { is_moves_away, rearrangements }
+import ./symbols { Row, Symbol }
+
+pub type MoveCount = Int where 1 <= it <= 2
+
+// The easiest repair comes first.
+pub type Puzzle {
+  pub readonly printed: Row,
+  pub readonly moves: MoveCount,
+  pub readonly repairs: List<Repair>,
+}
+  // The printed equation is false, and has an answer.
+  claim judge(@printed) == :wrong and @repairs.size >= 1
+  // Every answer is true, and is made from the same sticks in the stated number of moves.
+  claim every repair in @repairs {
+    judge(repair.answer) == :right and is_moves_away(@printed, repair.answer, @moves)
+  }
+  // Fewer moves never give anything that's true, or even arguably true.
+  claim every row: Row {
+    every fewer in 0..@moves {
+      if is_moves_away(@printed, row, fewer) { not balances(row) }
+    }
+  }
+  // Whatever true or arguably true equation a player makes, it's one of the answers.
+  claim every row: Row {
+    if is_moves_away(@printed, row, @moves) and balances(row) {
+      any repair in @repairs { repair.answer == row }
+    }
+  }
+
+pub type Rejection = not_false | fewer_moves | arguable_repair | no_repair
+
+fn balances(row: [Symbol]) -> Bool { judge(row) is :right | :arguable }
+
+// Tries every legal way to move this many sticks, or fewer.
+pub fn Puzzle.check(printed: [Symbol], moves: MoveCount) -> Puzzle {
+  claim if succeeds { result.printed == printed and result.moves == moves }
+
+  if judge(printed) != :wrong { fail Rejection.not_false }
+  for fewer in 0..moves {
+    if rearrangements(printed, fewer).any(row => balances(row)) { fail Rejection.fewer_moves }
+  }
+
+  answers = rearrangements(printed, moves).filter(row => balances(row))
+  if answers.is_empty() { fail Rejection.no_repair }
+  if answers.any(answer => judge(answer) == :arguable) { fail Rejection.arguable_repair }
+
+  repairs = answers.map(answer => Repair(printed, answer))
+  Puzzle { printed, moves, repairs: repairs.sorted_by(repair => repair.effort.points()) }
+}
+
+// A puzzle is only as hard as its easiest repair.
+pub fn Puzzle.effort(self) -> Effort { @repairs[0].effort }
