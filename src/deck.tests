@@ -1,0 +1,35 @@
+import ./arithmetic { judge }
+import ./model
+
+test "a deck has different puzzles of the kind that was ordered, easiest first" {
+  moves = each(1..=2)
+  grade = each(Grade.all)
+  puzzles = deal(Order { count: 8, seed: 1, moves, grade })
+  expect Set.of(puzzles.map(puzzle => puzzle.printed)).size == 8 and puzzles.size == 8
+  expect puzzles.all(puzzle => puzzle.moves == moves and puzzle.effort().grade() == grade)
+  expect puzzles.map(puzzle => puzzle.effort().points()).is_sorted()
+}
+
+test "a large mixed deck has every symbol, grade and number of moves, and no repeats" {
+  puzzles = deal(Order { count: 300, seed: 2 })
+  expect Set.of(puzzles.map(puzzle => puzzle.printed)).size == 300
+  expect Set.of(puzzles.flat_map(puzzle => puzzle.printed)).size == 15
+  expect Set.of(puzzles.map(puzzle => (puzzle.moves, puzzle.effort().grade()))).size == 6
+  expect puzzles.map(puzzle => puzzle.repairs.size).max() == 4
+}
+
+fn fronts(seed: u64) -> List<Row> { deal(Order { count: 5, seed }).map(puzzle => puzzle.printed) }
+
+test "the seed decides the deck" { expect fronts(7) == fronts(7) and fronts(7) != fronts(8) }
+
+test "a player who tries every move finds just the listed repairs, and none sooner" {
+  set_time_limit(120s)
+  for puzzle in deal(Order { count: 6, seed: 3, moves: each(1..=2) }) {
+    for moves in 0..=puzzle.moves {
+      rows = model.rows_after(puzzle.printed, moves).keys()
+      found = rows.filter(row => judge(row) is :right | :arguable)
+      expect found.size == if moves == puzzle.moves { puzzle.repairs.size } else { 0 }
+      expect found.all(row => puzzle.repairs.any(repair => repair.answer == row))
+    }
+  }
+}
