@@ -10,7 +10,7 @@ import ./symbols { Row, Symbol }
 pub const most_repairs = 4
 
 // What the host asked for. With no `moves` or no `grade`, any will do.
-pub data Order { count: Size, seed: u64, moves: MoveCount? = none, grade: Grade? = none }
+pub data Order { count: Int, seed: u64, moves: MoveCount? = none, grade: Grade? = none }
 
 // Every true equation was tried, and they gave only this many puzzles.
 pub data RanOut { made: Size }

@@ -1,0 +1,44 @@
+// Reads pictures back as a player would, from where their sticks lie.
+import ./model
+import ./repair { Place }
+import ./symbols { Row, Slot }
+
+pub fn between(text: Str, open: Str, close: Str) -> Text {
+  rest = text.cut_text(open).1 else panic("the picture lacks a part")
+  rest.cut_text(close).0
+}
+
+pub fn numbers(text: Str) -> List<F64> { text.words().filter_map(word => word.to_float()) }
+
+// Finds where each copy of a shape, such as "match", lies in a row of this many symbols.
+pub fn places_of(shape: Str, svg: Str, columns: Size) -> List<Place> {
+  svg.lines().filter(line => line.contains("href=\"#{shape}\"")).map(line => {
+    center = numbers(between(line, "translate(", ")"))
+    across = center[0] / 162.0 + F64(columns) / 2.0
+    column = across.floor().to_int(0, columns - 1) else panic("a stick is outside the row")
+    angle = numbers(between(line, "rotate(", ")"))[0]
+    eighths = (angle / 45.0).round().to_int() else panic("not an angle")
+    Place { column, slot: slot_at((across - F64(column) - 0.5) * 162.0, center[1], eighths % 4) }
+  })
+}
+
+fn slot_at(x: F64, y: F64, eighths: Int) -> Slot {
+  match eighths {
+    0 if y < -100.0 => :top
+    0 if y < -4.0 => :bar
+    0 if y < 4.0 => :middle
+    0 if y < 100.0 => :lower_bar
+    0 => :bottom
+    1 => :falling
+    2 if x < -40.0 => if y < 0.0 { :upper_left } else { :lower_left }
+    2 if x > 40.0 => if y < 0.0 { :upper_right } else { :lower_right }
+    2 => :upright
+    else => :rising
+  }
+}
+
+pub fn read_row(svg: Str, columns: Size) -> Row? {
+  var sticks = List.filled(columns, List<Slot>())
+  for place in places_of("match", svg, columns) { sticks[place.column].push(place.slot) }
+  model.read_back(sticks)
+}
