@@ -2,6 +2,7 @@
 import cli
 import io
 import ./deck
+import ./folder
 import ./key
 import ./puzzle { MoveCount }
 import ./repair { Grade }
@@ -17,10 +18,15 @@ data Options {
   moves: MoveCount?,  // only puzzles with this many moves
   grade: Grade?,      // only puzzles of this grade
   seed: u64?,         // the deck's number, to make the same deck again
+  out: cli.File?,     // save SVG cards and the key in this new or empty folder
 }
 
 Options is cli.Cli {
-  count as "-n --count", moves as "-m --moves", grade as "-g --grade", seed as "-s --seed"
+  count as "-n --count",
+  moves as "-m --moves",
+  grade as "-g --grade",
+  seed as "-s --seed",
+  out as "-o --out FOLDER"
 }
 
 fn main() -> u8 {
@@ -29,6 +35,10 @@ fn main() -> u8 {
   order = deck.Order { count: options.count, seed, moves: options.moves, grade: options.grade }
   puzzles = deck.deal(order) catch e {
     return io.report(1, "matchsticks: the equations ran out after {e.made} puzzles of that kind")
+  }
+
+  if options.out is some(out) {
+    folder.save_deck(out.path(), puzzles, seed) catch e { return io.report(3, "matchsticks: {e}") }
   }
 
   io.with_stdout(add => add(key.write(puzzles, seed))) catch e {

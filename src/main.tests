@@ -1,5 +1,6 @@
 // These tests run the real main on a simulated machine.
-import server/scenarios { CommandResult, run_command }
+import server/scenarios { CommandResult, check_concurrent, read_file, run_command }
+import ./card
 
 fn with_tool(scene: fn()) { scenarios.run(main, autostart: false, scene) }
 
@@ -26,4 +27,31 @@ test "a wrong option is refused" with scenarios {
       expect result.exit_code == 2 and result.stdout == ""
     }
   })
+}
+
+test "saves each card and the key" with scenarios {
+  puzzles = deck.deal(deck.Order { count: 10, seed: 5 })
+  with_tool(() => {
+    expect run_command("-n 10 -s 5 -o quiz") == CommandResult { stdout: key.write(puzzles, 5) }
+    expect read_file("quiz/key.txt") == key.write(puzzles, 5)
+    for index, puzzle in puzzles {
+      name = "quiz/card-{(index + 1).zero_pad(3)}"
+      expect read_file("{name}-front.svg") == card.svg_file(card.front(puzzle, index + 1, 5))
+    }
+  })
+}
+
+test "a folder that's in use is left alone" with scenarios {
+  with_tool(() => {
+    first = run_command("-n 1 -s 1 -o quiz")
+    second = run_command("-n 10 -s 2 -o quiz")
+    expect second
+      == CommandResult { exit_code: 3, stderr: "matchsticks: \"quiz\": the folder isn't empty\n" }
+    expect read_file("quiz/key.txt") == first.stdout
+    expect read_file("quiz/card-002-front.svg") is none
+  })
+}
+
+test "two runs at once don't mix their decks" with scenarios {
+  with_tool(() => check_concurrent("-n 1 -s 1 -m 1 -o quiz", "-n 2 -s 2 -m 1 -o quiz"))
 }
