@@ -2,9 +2,14 @@
 import markup
 import ./picture
 import ./puzzle { Puzzle }
+import ./repair { Repair }
+import ./symbols { Symbol, spell }
 
 pub const width = 1480
 pub const height = 1050
+
+// A part of a face, which by default is as wide as the frame allows.
+data Area { x: Int = 90, y: Int, across: Int = 1300, down: Int }
 
 // Wraps a drawing as an SVG file that prints at its true size.
 pub fn svg_file(drawing: Html, across: Int = width, down: Int = height) -> Text {
@@ -21,19 +26,65 @@ pub fn svg_file(drawing: Html, across: Int = width, down: Int = height) -> Text 
 pub fn front(puzzle: Puzzle, number: Int, seed: u64) -> Html {
   effort = puzzle.effort()
   task = if puzzle.moves == 1 { "Move one matchstick" } else { "Move two matchsticks" }
-  scale = min(1.5, 1250.0 / picture.row_width(puzzle.printed.size))
   """
     {blank(number, seed)}
     <text x="740" y="176" font-size="88" font-weight="bold" fill="#b3271c" text-anchor="middle">{task}</text>
     <text x="740" y="240" font-size="44" font-style="italic" text-anchor="middle">to make this equation true</text>
-    <rect x="90" y="282" width="1300" height="500" rx="22" fill="url(#baize)"/>
-    {place_row(picture.draw_row(puzzle.printed), 740, 532, scale)}
+    {panel(picture.draw_row(puzzle.printed), puzzle.printed.size, Area { y: 282, down: 500 })}
     <g font-size="28" text-anchor="middle">
     <text x="740" y="834">Every symbol keeps its place. Digits stay digits, and signs stay signs.</text>
     <text x="740" y="874">The signs are + − × / and =. Work out × and / before + and −.</text>
     </g>
     <text x="740" y="956" font-size="34" text-anchor="middle">{effort.grade().name.upper_ascii()}
     <tspan fill="#b3271c">{"★".repeat(effort.points())}</tspan></text>
+    """
+}
+
+// Shows every repair's moves. A lone repair leaves room to show its answer in matches too.
+pub fn back(puzzle: Puzzle, number: Int, seed: u64) -> Html {
+  count = puzzle.repairs.size
+  var parts: List<Html> = [blank(number, seed)]
+  for index, repair in puzzle.repairs {
+    parts.push(show_repair(puzzle.printed, repair, repair_area(index, count)))
+  }
+
+  if puzzle.repairs is [only] {
+    parts.push(panel(picture.draw_answer(only), only.answer.size, Area { y: 586, down: 320 }))
+  }
+
+  caption = if count == 1 {
+    "This is the only answer"
+  } else {
+    "These are the only {count} answers"
+  }
+
+  """
+    {parts}
+    <text x="740" y="956" font-size="30" font-style="italic" text-anchor="middle">{caption}</text>
+    """
+}
+
+// Several repairs share two lines, of one or two each.
+fn repair_area(index: Size, count: Size) -> Area {
+  if count == 1 { return Area { y: 86, down: 490 } }
+  upper = count / 2
+  (y, at, beside) = if index < upper {
+    (86, index, upper)
+  } else {
+    (498, index - upper, count - upper)
+  }
+
+  pitch = 1310 / beside
+  Area { x: 90 + at * pitch, y, across: pitch - 10, down: 408 }
+}
+
+// Writes the answer above a picture of its moves.
+fn show_repair(printed: [Symbol], repair: Repair, area: Area) -> Html {
+  below = Area { ..area, y: area.y + 76, down: area.down - 76 }
+  """
+    <text x="{area.x + area.across / 2}" y="{area.y + 60}" font-size="62" font-weight="bold"
+      fill="#b3271c" text-anchor="middle">{spell(repair.answer)}</text>
+    {panel(picture.draw_moves(printed, repair.moves), printed.size, below)}
     """
 }
 
@@ -48,9 +99,13 @@ fn blank(number: Int, seed: u64) -> Html {
     """
 }
 
-fn place_row(row: Html, x: Int, y: Int, scale: F64) -> Html {
+// Lays a row of matches on green baize, as large as will fit.
+fn panel(row: Html, columns: Size, area: Area) -> Html {
+  scale = picture.scale_to_fit(columns, F64(area.across), F64(area.down))
+  center = "{area.x + area.across / 2} {area.y + area.down / 2}"
   """
-    <g class="row" transform="translate({x} {y}) scale({scale.to_fixed(3)})">
+    <rect x="{area.x}" y="{area.y}" width="{area.across}" height="{area.down}" rx="18" fill="url(#baize)"/>
+    <g class="row" transform="translate({center}) scale({scale.to_fixed(3)})">
     {row}</g>
 
     """

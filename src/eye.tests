@@ -42,3 +42,27 @@ pub fn read_row(svg: Str, columns: Size) -> Row? {
   for place in places_of("match", svg, columns) { sticks[place.column].push(place.slot) }
   model.read_back(sticks)
 }
+
+// Returns the start and the tip of each arrow, as [x, y].
+pub fn arrows(svg: Str) -> List<(List<F64>, List<F64>)> {
+  parts = svg.split_text("class=\"head\"").list()
+  parts[1..].map(part => {
+    (numbers(between(part, "class=\"shaft\" d=\"M", "Q")), numbers(between(part, "M", "L")))
+  })
+}
+
+// Finds the one copy of a shape that lies under a point.
+pub fn place_under(point: [F64], shape: Str, svg: Str, columns: Size) -> Place {
+  lines = svg.lines().filter(line => line.contains("href=\"#{shape}\"") and covers(line, point))
+  [place] = places_of(shape, lines.join("\n"), columns) else panic("an arrow is unclear")
+  place
+}
+
+fn covers(line: Str, point: [F64]) -> Bool {
+  center = numbers(between(line, "translate(", ")"))
+  angle = numbers(between(line, "rotate(", ")"))[0].to_radians()
+  (x, y) = (point[0] - center[0], point[1] - center[1])
+  along = x * angle.cos() + y * angle.sin()
+  aside = y * angle.cos() - x * angle.sin()
+  along.abs() <= 50.0 and aside.abs() <= 4.0
+}

@@ -15,6 +15,7 @@ pub fn save_deck(folder: Path, puzzles: [Puzzle], seed: u64) {
     number = index + 1
     name = "card-{number.zero_pad(3)}"
     io.save_new("{folder}/{name}-front.svg", card.svg_file(card.front(puzzle, number, seed)))
+    io.save_new("{folder}/{name}-back.svg", card.svg_file(card.back(puzzle, number, seed)))
   }
 
   io.save_new("{folder}/key.txt", key.write(puzzles, seed))

@@ -37,6 +37,7 @@ test "saves each card and the key" with scenarios {
     for index, puzzle in puzzles {
       name = "quiz/card-{(index + 1).zero_pad(3)}"
       expect read_file("{name}-front.svg") == card.svg_file(card.front(puzzle, index + 1, 5))
+      expect read_file("{name}-back.svg") == card.svg_file(card.back(puzzle, index + 1, 5))
     }
   })
 }
