@@ -1,8 +1,10 @@
-// Saves a deck's cards and key.
+// Saves a deck's cards, sheets and key.
 import io
+import markup
 import ./card
 import ./key
 import ./puzzle { Puzzle }
+import ./sheet { Side, cards_per_sheet }
 
 // The folder has to be new or empty, so that an old deck's cards are never lost, or left beside a
 // key that isn't theirs. The key is saved last, so a folder that has one is complete. If two
@@ -11,12 +13,28 @@ pub fn save_deck(folder: Path, puzzles: [Puzzle], seed: u64) {
   io.make_folders(folder)
   if not io.list_names(folder).is_empty() { fail io.error(folder, :not_empty) }
 
-  for index, puzzle in puzzles {
-    number = index + 1
-    name = "card-{number.zero_pad(3)}"
-    io.save_new("{folder}/{name}-front.svg", card.svg_file(card.front(puzzle, number, seed)))
-    io.save_new("{folder}/{name}-back.svg", card.svg_file(card.back(puzzle, number, seed)))
+  for first in 0..puzzles.size by cards_per_sheet {
+    group = puzzles[first..].first_items(cards_per_sheet)
+    for side in Side.all { save_side(folder, group, first, side, seed) }
   }
 
   io.save_new("{folder}/key.txt", key.write(puzzles, seed))
+}
+
+// Saves one side of a sheet, and of each card on it. `first` is where the group starts in the deck.
+fn save_side(folder: Path, group: [Puzzle], first: Size, side: Side, seed: u64) {
+  var faces = List<Html>()
+  for index, puzzle in group {
+    number = first + index + 1
+    face = match side {
+      :front => card.front(puzzle, number, seed)
+      :back => card.back(puzzle, number, seed)
+    }
+
+    io.save_new("{folder}/card-{number.zero_pad(3)}-{side.name}.svg", card.svg_file(face))
+    faces.push(face)
+  }
+
+  page = first / cards_per_sheet + 1
+  io.save_new("{folder}/sheet-{page.zero_pad(3)}-{side.name}.svg", sheet.svg_file(faces, side))
 }

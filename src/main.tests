@@ -1,6 +1,7 @@
 // These tests run the real main on a simulated machine.
 import server/scenarios { CommandResult, check_concurrent, read_file, run_command }
 import ./card
+import ./eye
 
 fn with_tool(scene: fn()) { scenarios.run(main, autostart: false, scene) }
 
@@ -39,6 +40,24 @@ test "saves each card and the key" with scenarios {
       expect read_file("{name}-front.svg") == card.svg_file(card.front(puzzle, index + 1, 5))
       expect read_file("{name}-back.svg") == card.svg_file(card.back(puzzle, index + 1, 5))
     }
+  })
+}
+
+fn cards_on(sheet: Str) -> List<Text> {
+  svg = read_file("quiz/sheet-{sheet}.svg") else panic("the sheet is missing")
+  svg.split_text("class=\"card\"").list()[1..].map(part => {
+    "{eye.between(part, ">Card ", "<")} at {eye.between(part, "translate(", ")")}"
+  })
+}
+
+test "sheets hold four cards, and the last holds what's left" with scenarios {
+  with_tool(() => {
+    expect run_command("-n 5 -s 5 -o quiz").exit_code == 0
+    expect cards_on("001-front") == ["1 at 5 0", "2 at 1485 0", "3 at 5 1050", "4 at 1485 1050"]
+    expect cards_on("001-back") == ["1 at 1485 0", "2 at 5 0", "3 at 1485 1050", "4 at 5 1050"]
+    expect cards_on("002-front") == ["5 at 5 0"]
+    expect cards_on("002-back") == ["5 at 1485 0"]
+    expect read_file("quiz/sheet-003-front.svg") is none
   })
 }
 

@@ -5,6 +5,11 @@ set -eu
 "$PROGRAM" --count 500 --seed 1 > key
 test "$(grep -c '^Card ' key)" = 500
 
+"$PROGRAM" --seed 7 --out quiz > key
+cmp key quiz/key.txt
+test "$(ls quiz/card-*.svg | wc -l)" -eq 24
+test "$(ls quiz/sheet-*.svg | wc -l)" -eq 6
+
 # Asking for more puzzles than there are tries every equation, and then says so.
 code=0
 "$PROGRAM" --count 1000000000 --moves 1 --seed 1 > out 2> err || code=$?
