@@ -13,3 +13,10 @@
 6. A repair is graded higher when a stick travels between symbols or a sign changes.
 
 ## Other rules
+- Each digit has one shape: 6 and 9 take six sticks, 7 takes three, and 1 stands at the right of its place.
+- A printed equation and its answers have one equals sign and no leading zero, and no step of them is negative or a fraction. A repair may move the equals sign.
+- Puzzles start from `a ? b = c` with numbers up to 99, or from three single digits and a result up to 99.
+- A puzzle with more than four repairs is discarded, so that a back can show them all.
+- No two cards in a deck have the same front, and the easiest come first.
+- Each starting equation is tried once for a deck. If they run out before the deck is full, the command says how many puzzles it found, and prints and saves no deck.
+- The key is saved last. A failed save leaves some cards and no key, and the folder has to be emptied before another try.
