@@ -4,6 +4,7 @@ import ./arithmetic { judge }
 import ./repair { Effort, Repair }
 import ./search { is_moves_away, rearrangements }
 import ./symbols { Row, Symbol }
+import ./truth { is_false, is_true }
 
 pub type MoveCount = Int where 1 <= it <= 2
 
@@ -14,25 +15,28 @@ pub type Puzzle {
   pub readonly repairs: List<Repair>,
 }
   // The printed equation is false, and has an answer.
-  claim judge(@printed) == :wrong and @repairs.size >= 1
+  claim is_false(@printed) and @repairs.size >= 1
   // Every answer is true, and is made from the same sticks in the stated number of moves.
   claim every repair in @repairs {
-    judge(repair.answer) == :right and is_moves_away(@printed, repair.answer, @moves)
+    is_true(repair.answer) and is_moves_away(@printed, repair.answer, @moves)
   }
   // Fewer moves never give anything that's true, or even arguably true.
   claim every row: Row {
     every fewer in 0..@moves {
-      if is_moves_away(@printed, row, fewer) { not balances(row) }
+      if is_moves_away(@printed, row, fewer) { not could_be_allowed(row) }
     }
   }
   // Whatever true or arguably true equation a player makes, it's one of the answers.
   claim every row: Row {
-    if is_moves_away(@printed, row, @moves) and balances(row) {
+    if is_moves_away(@printed, row, @moves) and could_be_allowed(row) {
       any repair in @repairs { repair.answer == row }
     }
   }
 
 pub type Rejection = not_false | fewer_moves | arguable_repair | no_repair
+
+// Whether a host might accept this row from a player.
+spec fn could_be_allowed(row: Row) -> Bool { is_true(row) or judge(row) == :arguable }
 
 fn balances(row: [Symbol]) -> Bool { judge(row) is :right | :arguable }
 
