@@ -1,5 +1,5 @@
-import ./arithmetic { judge }
 import ./model
+import ./referee
 
 test "a deck has different puzzles of the kind that was ordered, easiest first" {
   moves = each(1..=2)
@@ -27,7 +27,7 @@ test "a player who tries every move finds just the listed repairs, and none soon
   for puzzle in deal(Order { count: 6, seed: 3, moves: each(1..=2) }) {
     for moves in 0..=puzzle.moves {
       rows = model.rows_after(puzzle.printed, moves).keys()
-      found = rows.filter(row => judge(row) is :right | :arguable)
+      found = rows.filter(row => referee.verdict(row) is :right | :arguable)
       expect found.size == if moves == puzzle.moves { puzzle.repairs.size } else { 0 }
       expect found.all(row => puzzle.repairs.any(repair => repair.answer == row))
     }
