@@ -20,6 +20,12 @@ pub type Puzzle {
   claim every repair in @repairs {
     is_true(repair.answer) and is_moves_away(@printed, repair.answer, @moves)
   }
+  // Each repair lists that many moves, which make its answer and are all that it's graded for.
+  claim every repair in @repairs {
+    repair.moves.size == @moves
+      and repair.leads_from(@printed)
+      and repair.is_fairly_graded(@printed)
+  }
   // Fewer moves never give anything that's true, or even arguably true.
   claim every row: Row {
     every fewer in 0..@moves {
