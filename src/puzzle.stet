@@ -8,7 +8,6 @@ import ./truth { is_false, is_true }
 
 pub type MoveCount = Int where 1 <= it <= 2
 
-// The easiest repair comes first.
 pub type Puzzle {
   pub readonly printed: Row,
   pub readonly moves: MoveCount,
@@ -25,6 +24,11 @@ pub type Puzzle {
     repair.moves.size == @moves
       and repair.leads_from(@printed)
       and repair.is_fairly_graded(@printed)
+  }
+  // No answer is listed twice, and the easiest come first.
+  claim @repairs.all_distinct(repair => repair.answer)
+  claim every later, repair in @repairs {
+    every earlier in 0..later { @repairs[earlier].effort.points() <= repair.effort.points() }
   }
   // Fewer moves never give anything that's true, or even arguably true.
   claim every row: Row {
@@ -60,8 +64,15 @@ pub fn Puzzle.check(printed: [Symbol], moves: MoveCount) -> Puzzle {
   if answers.any(answer => judge(answer) == :arguable) { fail Rejection.arguable_repair }
 
   repairs = answers.map(answer => Repair(printed, answer))
+  prove answers.all_distinct(row => row)
+  prove repairs.all_distinct(repair => repair.answer)
   Puzzle { printed, moves, repairs: repairs.sorted_by(repair => repair.effort.points()) }
 }
 
 // A puzzle is only as hard as its easiest repair.
-pub fn Puzzle.effort(self) -> Effort { @repairs[0].effort }
+pub fn Puzzle.effort(self) -> Effort {
+  claim any repair in @repairs { repair.effort == result }
+  claim every repair in @repairs { result.points() <= repair.effort.points() }
+
+  @repairs[0].effort
+}

@@ -49,6 +49,7 @@ proof fn shared_sticks_agree(a: Symbol, b: Symbol) {
 // Returns all the rows that are exactly this many moves away, whether or not they're equations.
 pub fn rearrangements(start: [Symbol], moves: Size) -> List<Row> {
   claim every end: Row { result.has(end) == is_moves_away(start, end, moves) }
+  claim result.all_distinct(row => row)
 
   prove every end: Row {
     is_moves_away(start, end, moves) == is_reached(start, end, moves, moves)
@@ -63,6 +64,7 @@ pub fn rearrangements(start: [Symbol], moves: Size) -> List<Row> {
 // it.
 fn reachable(start: [Symbol], lifts: Size, lays: Size) -> List<Row> {
   claim every end: Row { result.has(end) == is_reached(start, end, lifts, lays) }
+  claim result.all_distinct(row => row)
 
   var found = List<Row>()
   last = start.last() else {
@@ -71,6 +73,7 @@ fn reachable(start: [Symbol], lifts: Size, lays: Size) -> List<Row> {
   }
 
   for at, symbol in Symbol.all {
+    invariant found.all_distinct(row => row)
     invariant every end: Row {
       found.has(end) == (is_reached(start, end, lifts, lays) and Int(end[end.size - 1]) < at)
     }
@@ -90,6 +93,8 @@ fn each_followed_by(take rows: List<Row>, last: Symbol) -> List<Row> {
   claim every row: Row {
     result.has(row) == (row.last() == last and (old rows).has(row[..row.size - 1]))
   }
+
+  claim if (old rows).all_distinct(row => row) { result.all_distinct(row => row) }
 
   for edit row in rows { row.push(last) }
   rows
