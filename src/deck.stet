@@ -21,13 +21,42 @@ fn Order.accepts(self, puzzle: Puzzle) -> Bool {
     and puzzle.repairs.size <= most_repairs
 }
 
+spec fn suits(puzzle: Puzzle, order: Order) -> Bool {
+  (if order.moves is some(moves) { puzzle.moves == moves } else { true })
+    and (if order.grade is some(grade) { puzzle.repairs[0].effort.grade() == grade } else { true })
+    and puzzle.repairs.size <= 4
+}
+
 // Returns different puzzles, with the easiest first.
 pub fn deal(order: Order) -> List<Puzzle> {
+  claim if succeeds { result.size == max(order.count, 0) }
+  claim if succeeds {
+    every puzzle in result { suits(puzzle, order) }
+  }
+
+  claim if succeeds { result.all_distinct(puzzle => puzzle.printed) }
+  claim if succeeds {
+    every at in 1..result.size {
+      result[at - 1].effort().points() <= result[at].effort().points()
+    }
+  }
+
   var rng = random.new(order.seed), families = sums.families()
   var puzzles = List<Puzzle>(), tried = Set<(Row, MoveCount)>()
   while puzzles.size < order.count {
+    invariant puzzles.size <= max(order.count, 0) and puzzles.all_distinct(puzzle => puzzle.printed)
+    invariant every puzzle in puzzles {
+      suits(puzzle, order) and tried.has((puzzle.printed, puzzle.moves))
+    }
+
     sum = draw(edit families, edit rng) else fail RanOut { made: puzzles.size }
-    if spoil(sum, order, edit tried, edit rng) is some(puzzle) { puzzles.push(puzzle) }
+    if spoil(sum, order, edit tried, edit rng) is some(puzzle) {
+      prove every other in puzzles { other.printed != puzzle.printed } by {
+        front_decides_moves(other, puzzle)
+      }
+
+      puzzles.push(puzzle)
+    }
   }
 
   puzzles.sort_by(puzzle => puzzle.effort().points())
@@ -45,6 +74,14 @@ fn draw(edit families: List<List<Row>>, edit rng: Rng) -> Row? {
 // Shifts the sticks of a true equation at random, until that makes a new puzzle that suits the
 // order. A row can't be a puzzle for both one move and two, so `tried` also prevents repeats.
 fn spoil(sum: [Symbol], order: Order, edit tried: Set<(Row, MoveCount)>, edit rng: Rng) -> Puzzle? {
+  claim if result is some(puzzle) {
+    suits(puzzle, order)
+      and tried.has((puzzle.printed, puzzle.moves))
+      and not (old tried).has((puzzle.printed, puzzle.moves))
+  }
+
+  claim tried.has_all(old tried)
+
   moves: MoveCount = order.moves else rng.between(1, 2)
   var spoiled = search.rearrangements(sum, moves)
   rng.shuffle(edit spoiled)
@@ -56,4 +93,12 @@ fn spoil(sum: [Symbol], order: Order, edit tried: Set<(Row, MoveCount)>, edit rn
   }
 
   none
+}
+
+// If the counts differed, the one puzzle's answer would fix the other in fewer moves.
+proof fn front_decides_moves(a: Puzzle, b: Puzzle) {
+  claim if a.printed == b.printed { a.moves == b.moves }
+
+  prove search.is_moves_away(a.printed, a.repairs[0].answer, a.moves)
+  prove search.is_moves_away(b.printed, b.repairs[0].answer, b.moves)
 }
