@@ -54,6 +54,26 @@ fn balances(row: [Symbol]) -> Bool { judge(row) is :right | :arguable }
 pub fn Puzzle.check(printed: [Symbol], moves: MoveCount) -> Puzzle {
   claim if succeeds { result.printed == printed and result.moves == moves }
 
+  // A row is only discarded for a reason that's true of it.
+  claim if fails Rejection.not_false { not is_false(printed) }
+  claim if fails Rejection.fewer_moves {
+    any row: Row {
+      any fewer in 0..moves { is_moves_away(printed, row, fewer) and could_be_allowed(row) }
+    }
+  }
+
+  claim if fails Rejection.no_repair {
+    every row: Row {
+      if is_moves_away(printed, row, moves) { not is_true(row) }
+    }
+  }
+
+  claim if fails Rejection.arguable_repair {
+    any row: Row {
+      is_moves_away(printed, row, moves) and judge(row) == :arguable
+    }
+  }
+
   if judge(printed) != :wrong { fail Rejection.not_false }
   for fewer in 0..moves {
     if rearrangements(printed, fewer).any(row => balances(row)) { fail Rejection.fewer_moves }
