@@ -2,6 +2,9 @@
 import server/scenarios { CommandResult, check_concurrent, read_file, run_command }
 import ./card
 import ./eye
+import ./host
+import ./model
+import ./referee
 
 fn with_tool(scene: fn()) { scenarios.run(main, autostart: false, scene) }
 
@@ -9,6 +12,35 @@ test "prints the key to the deck that the options describe" with scenarios {
   puzzles = deck.deal(deck.Order { count: 3, seed: 5, moves: 2, grade: :hard })
   with_tool(() => {
     expect run_command("-n 3 -s 5 -m 2 -g hard") == CommandResult { stdout: key.write(puzzles, 5) }
+  })
+}
+
+test "prints the example in README.md" with scenarios {
+  stdout = """
+    Move One Matchstick: the key to deck 7
+
+    Card 1: 5 − 1 + 6 = 48  (move 2 of 29 matches; hard, 6 points)
+      5 + 7 + 6 = 18   upper left of the 4 → upright of the −; middle of the 4 → top of the 1
+
+    """
+  with_tool(() => {
+    expect run_command("--seed 7 --count 1") == CommandResult { stdout }
+  })
+}
+
+test "the printed key has just the answers that a player can find" with scenarios {
+  set_time_limit(120s)
+  moves = each(1..=2)
+  with_tool(() => {
+    entries = host.read_key(run_command("-n 4 -s 11 -m {moves}").stdout)
+    expect entries.size == 4
+    for index, entry in entries {
+      host.check_entry(entry, index + 1)
+      rows = model.rows_after(entry.printed, moves).keys()
+      found = rows.filter(row => referee.verdict(row) is :right | :arguable)
+      expect entry.answers[0].moves.size == moves and entry.answers.size == found.size
+      expect Set.of(entry.answers.map(answer => answer.row)) == Set.of(found)
+    }
   })
 }
 

@@ -1,5 +1,6 @@
 // A slow model of the table top, which moves one loose stick at a time and then looks at what's
 // there. It shares only the symbols' shapes with the program.
+import ./repair { Move }
 import ./symbols { Row, Slot, Symbol }
 
 // The sticks that lie at each symbol's place.
@@ -17,6 +18,20 @@ pub fn read_back(sticks: Sticks) -> Row? {
   }
 
   row
+}
+
+// Makes the moves in order. Returns none if one finds no stick to pick up or no room to put it
+// down, or if what's left isn't a row.
+pub fn after_moves(row: [Symbol], moves: [Move]) -> Row? {
+  var sticks = lay_out(row)
+  for move in moves {
+    at = try sticks[move.source.column].find(move.source.slot)
+    _ = sticks[move.source.column].remove(at)
+    if sticks[move.target.column].has(move.target.slot) { return none }
+    sticks[move.target.column].push(move.target.slot)
+  }
+
+  read_back(sticks)
 }
 
 // Every row that can be on the table after this many moves, even if one move undoes another.

@@ -26,14 +26,6 @@ test "making a repair's moves gives its answer" (start: [Symbol; 5]) {
   for answer in search.rearrangements(start, count) {
     moves = Repair.new(start, answer).moves
     expect moves.size == count
-    var sticks = model.lay_out(start)
-    for move in moves {
-      at = sticks[move.source.column].find(move.source.slot) else panic("no stick to pick up")
-      _ = sticks[move.source.column].remove(at)
-      expect not sticks[move.target.column].has(move.target.slot)
-      sticks[move.target.column].push(move.target.slot)
-    }
-
-    expect model.read_back(sticks) == answer
+    expect model.after_moves(start, moves) == answer
   }
 }
