@@ -16,7 +16,51 @@ test "a front shows the false equation, its task and its grade, and no answer" {
     expect text.contains(["Move one matchstick<", "Move two matchsticks<"][puzzle.moves - 1])
     expect text.count("★") == puzzle.effort().points()
     expect text.contains(">Card 3<") and text.contains(">Deck 7<")
+    for repair in puzzle.repairs {
+      expect not text.replace(" ", "").contains(spell(repair.answer).replace(" ", ""))
+    }
   }
+}
+
+// The writing that differs from one front to another: the task, the grade and the stars.
+fn own_words(puzzle: Puzzle) -> (Text, Text, Text) {
+  points = puzzle.effort().points()
+  task = ["Move one matchstick", "Move two matchsticks"][puzzle.moves - 1]
+  (task, ["EASY", "EASY", "MEDIUM", "MEDIUM"].get(points - 1) else "HARD", "★".repeat(points))
+}
+
+test "a front has just these words" {
+  for puzzle in deck.deal(deck.Order { count: 100, seed: 1 }) {
+    (task, grade, stars) = own_words(puzzle)
+    expect eye.writing(svg_file(front(puzzle, 3, 7))) == [
+      "Card 3",
+      "Deck 7",
+      task,
+      "to make this equation true",
+      "Every symbol keeps its place. Digits stay digits, and signs stay signs.",
+      "The signs are + − × / and =. Work out × and / before + and −.",
+      grade,
+      stars,
+    ]
+  }
+}
+
+test "a front has no mark that hints at a move" {
+  var remainders = Set<(Int, Text)>()
+  for puzzle in deck.deal(deck.Order { count: 100, seed: 1 }) {
+    text = front(puzzle, 3, 7).xml()
+    expect not text.contains("#halo") and not text.contains("#gap") and eye.arrows(text).is_empty()
+
+    // Apart from the false equation and a card's own words, fronts differ only in their scale,
+    // which goes by the number of symbols.
+    (task, grade, _) = own_words(puzzle)
+    bare = text.replace(picture.draw_row(puzzle.printed).xml(), "")
+    remainders.add(
+      (puzzle.printed.size, bare.replace(task, "").replace(grade, "").replace("★", ""))
+    )
+  }
+
+  expect remainders.keys().map(((size, _)) => size).sorted() == [5, 6, 7, 8]
 }
 
 test "following a back's arrows turns the front into each answer" {

@@ -10,6 +10,11 @@ pub fn between(text: Str, open: Str, close: Str) -> Text {
 
 pub fn numbers(text: Str) -> List<F64> { text.words().filter_map(word => word.to_float()) }
 
+// Returns all the writing in a picture, in order.
+pub fn writing(svg: Str) -> List<Text> {
+  svg.split('>').map(part => "{part.cut('<').0.trim()}").filter(text => not text.is_empty())
+}
+
 // Finds where each copy of a shape, such as "match", lies in a row of this many symbols.
 pub fn places_of(shape: Str, svg: Str, columns: Size) -> List<Place> {
   svg.lines().filter(line => line.contains("href=\"#{shape}\"")).map(line => {
