@@ -88,3 +88,68 @@ test "following a back's arrows turns the front into each answer" {
     }
   }
 }
+
+// This has every number of repairs.
+fn varied_deck() -> List<Puzzle> {
+  puzzles = deck.deal(deck.Order { count: 200, seed: 2 })
+  expect Set.of(puzzles.map(puzzle => puzzle.repairs.size)).size == deck.most_repairs
+  puzzles
+}
+
+test "a back writes each answer in the order of its pictures, and counts them" {
+  captions = [
+    "This is the only answer",
+    "These are the only 2 answers",
+    "These are the only 3 answers",
+    "These are the only 4 answers",
+  ]
+  for puzzle in varied_deck() {
+    var expected: List<Text> = ["Card 3", "Deck 7"]
+    for repair in puzzle.repairs { expected.push(spell(repair.answer)) }
+    expected.push(captions[puzzle.repairs.size - 1])
+    expect eye.writing(svg_file(back(puzzle, 3, 7))) == expected
+  }
+}
+
+const frame = eye.Bounds { left: 65.0, top: 65.0, right: 1415.0, bottom: 985.0 }
+
+test "no match is off its card, under another picture or less than 4 mm long" {
+  for puzzle in varied_deck() {
+    for face in [front(puzzle, 1, 1), back(puzzle, 1, 1)] {
+      panels = eye.panels(face.xml())
+      expect panels.size == rows_of(face).size
+      for index, shown in panels {
+        expect frame.holds(shown.baize)
+        expect not panels[..index].any(other => other.baize.overlaps(shown.baize))
+        expect shown.matches.size == symbols.stick_count(puzzle.printed)
+        expect shown.matches.all(room => shown.baize.holds(room) and room.right - room.left >= 40.0)
+      }
+    }
+  }
+}
+
+test "each answer is written just above the picture of its moves" {
+  for puzzle in varied_deck() {
+    text = back(puzzle, 1, 1).xml()
+    panels = eye.panels(text)
+    for index, repair in puzzle.repairs {
+      tag = text.cut_text(">{spell(repair.answer)}<").0.cut_last('<').1 else panic("no heading")
+      baize = panels[index].baize
+      expect (eye.attribute(tag, "x") - (baize.left + baize.right) / 2.0).abs() < 1.0
+      expect 0.0 < baize.top - eye.attribute(tag, "y") < 30.0
+    }
+  }
+}
+
+// A browser silently leaves out a shape that isn't defined.
+test "a file defines every shape and paint that it refers to" {
+  puzzle = deck.deal(deck.Order { count: 1, seed: 7 })[0]
+  file = svg_file(if each(true, false) { front(puzzle, 1, 7) } else { back(puzzle, 1, 7) })
+  for (open, close) in [("href=\"#", "\""), ("url(#", ")")] {
+    parts = file.split_text(open).list()
+    for part in parts[1..] { expect file.count(" id=\"{part.cut_text(close).0}\"") == 1 }
+  }
+
+  expect file.contains("width=\"148mm\" height=\"105mm\"")
+    and file.contains("viewBox=\"0 0 1480 1050\"")
+}

@@ -71,3 +71,41 @@ fn covers(line: Str, point: [F64]) -> Bool {
   aside = y * angle.cos() - x * angle.sin()
   along.abs() <= 50.0 and aside.abs() <= 4.0
 }
+
+pub data Bounds { left: F64, top: F64, right: F64, bottom: F64 }
+
+pub fn Bounds.holds(self, inner: Bounds) -> Bool {
+  @left <= inner.left and inner.right <= @right and @top <= inner.top and inner.bottom <= @bottom
+}
+
+pub fn Bounds.overlaps(self, other: Bounds) -> Bool {
+  @left < other.right and other.left < @right and @top < other.bottom and other.top < @bottom
+}
+
+// Reads the first attribute with this name.
+pub fn attribute(svg: Str, name: Str) -> F64 { numbers(between(svg, " {name}=\"", "\""))[0] }
+
+// A patch of baize, and the room that each match on it takes up, in the card's own units.
+pub data Panel { baize: Bounds, matches: List<Bounds> }
+
+pub fn panels(face: Str) -> List<Panel> {
+  var found = List<Panel>(), center = List<F64>(), scale = 0.0
+  for line in face.lines() {
+    if line.contains("url(#baize)") {
+      (left, top) = (attribute(line, "x"), attribute(line, "y"))
+      (right, bottom) = (left + attribute(line, "width"), top + attribute(line, "height"))
+      found.push(Panel { baize: Bounds { left, top, right, bottom }, matches: [] })
+    } else if line.contains("class=\"row\"") {
+      center = numbers(between(line, "translate(", ")"))
+      [only] = numbers(between(line, "scale(", ")")) else panic("a row is stretched")
+      scale = only
+    } else if line.contains("href=\"#match\"") {
+      at = numbers(between(line, "translate(", ")"))
+      (x, y, half) = (center[0] + at[0] * scale, center[1] + at[1] * scale, 50.0 * scale)
+      room = Bounds { left: x - half, top: y - half, right: x + half, bottom: y + half }
+      found[found.size - 1].matches.push(room)
+    }
+  }
+
+  found
+}
