@@ -14,3 +14,40 @@ test "no two symbols look alike, and a digit shares no position with a sign" {
 }
 
 expect spell(row("12−5=7")) == "12 − 5 = 7"
+
+// Draws the given positions of each symbol as one line of type, with a dot where there's no stick.
+fn sketch(text: Str, marks: [(Slot?, Str)]) -> Text {
+  cells = row(text).map(symbol => {
+    marks
+      .map(((slot, mark)) => if slot is some(at) and symbol.slots.has(at) { mark } else { "." })
+      .join("")
+  })
+
+  cells.join(" ")
+}
+
+// Every proof and model takes the shapes from the table, so here they're drawn out by hand.
+test "each digit looks like the one that the key writes" {
+  digits = "0123456789"
+  lines = [
+    sketch(digits, [(none, ""), (:top, "_"), (none, "")]),
+    sketch(digits, [(:upper_left, "|"), (:middle, "_"), (:upper_right, "|")]),
+    sketch(digits, [(:lower_left, "|"), (:bottom, "_"), (:lower_right, "|")]),
+  ]
+
+  expect lines.join("\n") == """
+    ._. ... ._. ._. ... ._. ._. ._. ._. ._.
+    |.| ..| ._| ._| |_| |_. |_. ..| |_| |_|
+    |_| ..| |_. ._| ..| ._| |_| ..| |_| ._|
+    """
+}
+
+test "each sign looks like the one that the key writes" {
+  expect sketch("+−×/=", [
+    (:bar, "-"),
+    (:lower_bar, "_"),
+    (:upright, "|"),
+    (:rising, "/"),
+    (:falling, `\`),
+  ]) == `-.|.. -.... .../\ .../. -_...`
+}
