@@ -93,6 +93,52 @@ test "sheets hold four cards, and the last holds what's left" with scenarios {
   })
 }
 
+test "each side of a sheet has that side of its cards" with scenarios {
+  puzzles = deck.deal(deck.Order { count: 5, seed: 5 })
+  with_tool(() => {
+    expect run_command("-n 5 -s 5 -o quiz").exit_code == 0
+    for index, puzzle in puzzles {
+      name = if index < 4 { "quiz/sheet-001" } else { "quiz/sheet-002" }
+      expect read_file("{name}-front.svg")?.count(card.front(puzzle, index + 1, 5).xml()) == 1
+      expect read_file("{name}-back.svg")?.count(card.back(puzzle, index + 1, 5).xml()) == 1
+    }
+  })
+}
+
+// Reads the pictures that a deck of two should have.
+fn pictures_in(place: Str) -> List<Text?> {
+  ["card-001", "card-002", "sheet-001"].flat_map(name => {
+    ["front", "back"].map(side => read_file("{place}/{name}-{side}.svg"))
+  })
+}
+
+test "whatever fails, a folder that has a key has the whole deck" with scenarios {
+  set_time_limit(120s)
+  with_tool(() => {
+    whole = run_command("-n 2 -s 1 -m 1 -o whole")
+    expect pictures_in("whole").all(svg => svg is not none)
+
+    attempt = simulate(() => run_command("-n 2 -s 1 -m 1 -o quiz"))
+    saved_key = read_file("quiz/key.txt")
+    if attempt.exit_code == 0 { expect attempt == whole }
+    if attempt.stdout != "" { expect saved_key is not none }
+    if saved_key is not none {
+      expect saved_key == whole.stdout and pictures_in("quiz") == pictures_in("whole")
+    }
+  })
+}
+
+test "a full disk is reported, and no key is printed or saved" with scenarios {
+  with_tool(() => {
+    scenarios.set_disk_fault(:full)
+    result = run_command("-n 1 -s 1 -o quiz")
+    expect result.exit_code == 3
+      and result.stdout == ""
+      and result.stderr.contains("the disk is full")
+    expect read_file("quiz/key.txt") is none
+  })
+}
+
 test "a folder that's in use is left alone" with scenarios {
   with_tool(() => {
     first = run_command("-n 1 -s 1 -o quiz")
