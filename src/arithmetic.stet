@@ -106,9 +106,7 @@ fn combine(left: Value, sign: Symbol, right: Value) -> Value? {
 }
 
 fn Value.is_equal_to(self, other: Value) -> Bool {
-  claim if @is_plain and other.is_plain { result == (@whole() == other.whole()) } by {
-    over_common_denominator(self, other)
-  }
+  claim if @is_plain and other.is_plain { result == (@whole() == other.whole()) }
 
   @numerator * other.denominator == other.numerator * @denominator
 }

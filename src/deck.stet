@@ -21,6 +21,7 @@ fn Order.accepts(self, puzzle: Puzzle) -> Bool {
     and puzzle.repairs.size <= most_repairs
 }
 
+// This repeats `accepts` and its limit on purpose, so that a slip in either is noticed.
 spec fn suits(puzzle: Puzzle, order: Order) -> Bool {
   (if order.moves is some(moves) { puzzle.moves == moves } else { true })
     and (if order.grade is some(grade) { puzzle.repairs[0].effort.grade() == grade } else { true })

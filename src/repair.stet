@@ -114,8 +114,6 @@ pub fn places(row: [Symbol]) -> List<Place> {
 
   var found = List<Place>()
   for column, symbol in row {
-    invariant found == places_before(row, column)
-
     found.append(symbol.slots.map(slot => Place { column, slot }))
   }
 

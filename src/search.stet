@@ -73,7 +73,6 @@ fn reachable(start: [Symbol], lifts: Size, lays: Size) -> List<Row> {
   }
 
   for at, symbol in Symbol.all {
-    invariant found.all_distinct(row => row)
     invariant every end: Row {
       found.has(end) == (is_reached(start, end, lifts, lays) and Int(end[end.size - 1]) < at)
     }

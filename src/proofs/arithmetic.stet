@@ -11,8 +11,6 @@ spec fn cancels_to(numerator: Int, denominator: Int, whole: Int) -> Bool {
 proof fn quotient_of_multiple(whole: Int, denominator: Int) {
   require whole >= 0 and denominator > 0
   claim cancels_to(whole * denominator, denominator, whole)
-
-  division_is_unique(whole * denominator, denominator, whole, 0)
 }
 
 // A common factor changes neither a quotient nor whether there's a remainder.
@@ -20,8 +18,6 @@ proof fn common_factor_cancels(a: Int, b: Int, factor: Int) {
   require a >= 0 and b > 0 and factor > 0
   claim (a * factor) / (b * factor) == a / b
   claim ((a * factor) % (b * factor) == 0) == (a % b == 0)
-
-  division_is_unique(a * factor, b * factor, a / b, (a % b) * factor)
 }
 
 // Over a common denominator, each plain value's numerator is a multiple of it.
@@ -33,9 +29,6 @@ proof fn over_common_denominator(left: Value, right: Value) {
   claim left.numerator * right.denominator == left.whole() * common
   claim right.numerator * left.denominator == right.whole() * common
   claim left.numerator * right.numerator == (left.whole() * right.whole()) * common
-
-  prove left.numerator == left.whole() * left.denominator
-  prove right.numerator == right.whole() * right.denominator
 }
 
 // What the fraction that each sign makes of two plain values comes to.
@@ -58,6 +51,8 @@ proof fn plain_steps_cancel(left: Value, right: Value) {
 
   if not left.is_plain or not right.is_plain { return }
   over_common_denominator(left, right)
+
+  // One step for each of + − × and /.
   quotient_of_multiple(x + y, common)
   if x >= y { quotient_of_multiple(x - y, common) }
   quotient_of_multiple(x * y, common)
