@@ -28,15 +28,30 @@ Digits have seven stick positions, as on a calculator. Signs have five, which ma
 A repair scores a point for each move, one more for each stick that travels to another symbol, and two for each sign that changes. A card gets a star for each point of its easiest repair: 1 or 2 is easy, 3 or 4 is medium, and more is hard.
 
 ## What's proved and what's tested
+"True" and "false" here mean what src/truth.stet says: there's one equals sign and no leading zero, every step gives a whole number, and the two sides are equal, or differ. The program's arithmetic is proved to agree with that.
+
 For every puzzle, under the rules above, it's proved that:
 
 - The equation is false, and has at least one answer.
 - Each answer is true, has the same number of sticks, and takes exactly the stated number of moves.
 - No smaller number of moves makes it true.
-- Every true equation that the stated number of moves can make is among its answers.
+- Every true equation that the stated number of moves can make is among its answers, just once.
+- Each repair lists that many moves, and they turn the equation into its answer. They pick up only sticks that are there, and put them only in empty positions.
+- A repair's moves, traveling sticks and changed signs are counted correctly, and no stick travels that could have stayed in its symbol.
+- More of any of those scores more points, and never lowers the grade.
+- The repairs are in order of points, and the puzzle's points and grade are those of the easiest.
 
-"True" and "false" there are the verdicts of src/arithmetic.stet. That arithmetic, and the table of each symbol's sticks, are only tested.
+It's also proved that:
 
-It's also proved that a higher count of moves, traveling sticks or changed signs scores more points and never lowers the grade. Counting them is only tested.
+- The check of a would-be puzzle refuses it only if it isn't false, fewer moves fix it, it has no repair, or a repair is arguable (see NOTES.md).
+- A deck has as many puzzles as were ordered, of the right moves and grade, with the easiest first. No two have the same equation, and none has more than four repairs.
 
-Choosing a deck, writing the key and drawing the cards are only tested too. The tests compare the answers with a model that moves one loose stick at a time. They also read the sticks back from the SVG's coordinates, follow each arrow, and check that this gives the answer.
+The proofs stop at the list of puzzles, and don't rule out a crash or a run that never ends. The rest is only tested:
+
+- **Which equations are arguable.** A separately written referee has to agree with the program on every short row that's tried, and on spoiled equations.
+- **The symbols' shapes,** which are compared with a drawing made by hand.
+- **The exact points,** and where one grade ends and the next begins.
+- **That a deck can be filled,** and that the command passes on its options.
+- **The key's text.** Tests read it back, make each move with loose sticks and score it afresh. For a few cards, they also try every move and ask the referee whether an answer is missing.
+- **The cards and sheets.** Tests read the sticks back from the SVG's coordinates, follow each arrow to its answer, and check that no picture covers another. A front has to have just its usual words, and no mark of a move. Nothing renders them.
+- **Saving.** With simulated crashes and disk faults, a folder that has a key has to have the whole deck.
