@@ -37,7 +37,7 @@ For every puzzle, under the rules above, it's proved that:
 - No smaller number of moves makes it true.
 - Every true equation that the stated number of moves can make is among its answers, just once.
 - Each repair lists that many moves, and they turn the equation into its answer. They pick up only sticks that are there, and put them only in empty positions.
-- A repair's moves, traveling sticks and changed signs are counted correctly, and no stick travels that could have stayed in its symbol.
+- A repair's moves, traveling sticks and changed signs are counted correctly, and no symbol both sends a stick away and gets one from elsewhere.
 - More of any of those scores more points, and never lowers the grade.
 - The repairs are in order of points, and the puzzle's points and grade are those of the easiest.
 
