@@ -1,6 +1,8 @@
 import ./deck
 import ./eye
+import ./helpers
 import ./model
+import ./player
 
 // Cuts a face into its rows of matches.
 fn rows_of(face: Html) -> List<Text> {
@@ -20,6 +22,24 @@ test "a front shows the false equation, its task and its grade, and no answer" {
       expect not text.replace(" ", "").contains(spell(repair.answer).replace(" ", ""))
     }
   }
+}
+
+// What a player who keeps to the puzzle's front could offer after this many moves.
+fn offered(puzzle: Puzzle, moves: Size) -> List<Text> {
+  player.answers(front(puzzle, 1, 1).xml(), puzzle.printed.size, moves)
+}
+
+test "a front rules out a digit's other shapes" {
+  // One move would make 90 / 15 = 6 with a five-stick 6, and 2 + 5 = 7 with a four-stick 7.
+  expect offered(Puzzle.check(helpers.row(each("90/15=5", "2+5=4")), 2), 1) == []
+
+  // It would also make 9 − 9 = 0 with a five-stick 9.
+  expect offered(Puzzle.check(helpers.row("9−3=0"), 1), 1) == ["9 − 3 = 6"]
+}
+
+test "a front rules out a new symbol" {
+  // The upright of the + would make 25 − 21 = 4 − 0.
+  expect offered(Puzzle.check(helpers.row("25+21=40"), 1), 1) == ["25 + 21 = 46"]
 }
 
 // The writing that differs from one front to another: the task, the grade and the stars.
