@@ -42,6 +42,15 @@ test "a front rules out a new symbol" {
   expect offered(Puzzle.check(helpers.row("25+21=40"), 1), 1) == ["25 + 21 = 46"]
 }
 
+test "a player who keeps to a front finds just its answers, and none sooner" (seed: u64) {
+  set_time_limit(120s)
+  for puzzle in deck.deal(deck.Order { count: 4, seed }) {
+    for fewer in 0..puzzle.moves { expect offered(puzzle, fewer) == [] }
+    expect offered(puzzle, puzzle.moves)
+      == puzzle.repairs.map(repair => spell(repair.answer)).sorted()
+  }
+}
+
 // The writing that differs from one front to another: the task, the grade and the stars.
 fn own_words(puzzle: Puzzle) -> (Text, Text, Text) {
   points = puzzle.effort().points()
