@@ -8,7 +8,7 @@
 1. The equation on the front of a card is false.
 2. Every answer is true in whole numbers, uses the same number of sticks, and takes exactly the stated number of moves.
 3. Nobody can fix a puzzle in fewer moves than its card says.
-4. Nobody finds a legal repair that isn't in the key.
+4. Nobody who keeps to the rules on a card's front finds a repair that isn't in the key.
 5. Following the arrows on a card's back turns its front into the answer.
 6. A repair is graded higher when a stick travels between symbols or a sign changes.
 

@@ -23,7 +23,7 @@ The same seed and options make the same deck. The `--out` folder has to be new o
 The exit code is 1 if the puzzles run out, which takes thousands, 2 for a wrong option, and 3 if the deck can't be written.
 
 ## The game
-Digits have seven stick positions, as on a calculator. Signs have five, which make `+ − × / =`. A move takes one stick to an empty position. Every symbol keeps its place, digits stay digits and signs stay signs. `×` and `/` come before `+` and `−`.
+Digits have seven stick positions, as on a calculator. Signs have five, which make `+ − × / =`. A move takes one stick to an empty position. Every symbol keeps its place, none may be added, digits stay digits and signs stay signs. `×` and `/` come before `+` and `−`. Each front gives these rules, with a chart of the one shape that each symbol has.
 
 A repair scores a point for each move, one more for each stick that travels to another symbol, and two for each sign that changes. A card gets a star for each point of its easiest repair: 1 or 2 is easy, 3 or 4 is medium, and more is hard.
 
@@ -53,5 +53,6 @@ The proofs stop at the list of puzzles, and don't rule out a crash or a run that
 - **The exact points,** and where one grade ends and the next begins.
 - **That a deck can be filled,** and that the command passes on its options.
 - **The key's text.** Tests read it back, make each move with loose sticks and score it afresh. For a few cards, they also try every move and ask the referee whether an answer is missing.
+- **That a front's rules are the ones that the proofs use.** A simulated player reads a front, and tries new symbols and the other usual shapes of 6, 7 and 9 unless it rules them out. They have to find just the card's answers.
 - **The cards and sheets.** Tests read the sticks back from the SVG's coordinates, follow each arrow to its answer, and check that no picture covers another. A front has to have just its usual words, and no mark of a move. Nothing renders them.
 - **Saving.** With simulated crashes and disk faults, a folder that has a key has to have the whole deck.

@@ -23,6 +23,7 @@ pub fn svg_file(drawing: Html, across: Int = width, down: Int = height) -> Text 
   file.xml()
 }
 
+// The key is only complete under the search's rules, so a front has to state them all.
 pub fn front(puzzle: Puzzle, number: Int, seed: u64) -> Html {
   effort = puzzle.effort()
   task = if puzzle.moves == 1 { "Move one matchstick" } else { "Move two matchsticks" }
@@ -30,10 +31,13 @@ pub fn front(puzzle: Puzzle, number: Int, seed: u64) -> Html {
     {blank(number, seed)}
     <text x="740" y="176" font-size="88" font-weight="bold" fill="#b3271c" text-anchor="middle">{task}</text>
     <text x="740" y="240" font-size="44" font-style="italic" text-anchor="middle">to make this equation true</text>
-    {panel(picture.draw_row(puzzle.printed), puzzle.printed.size, Area { y: 282, down: 500 })}
+    {panel(picture.draw_row(puzzle.printed), puzzle.printed.size, Area { y: 272, down: 440 })}
     <g font-size="28" text-anchor="middle">
-    <text x="740" y="834">Every symbol keeps its place. Digits stay digits, and signs stay signs.</text>
-    <text x="740" y="874">The signs are + − × / and =. Work out × and / before + and −.</text>
+    <text x="510" y="780" text-anchor="end">Use only these shapes:</text>
+    <g class="chart" transform="translate(896 770) scale(0.3)">
+    {picture.draw_chart()}</g>
+    <text x="740" y="850">Every symbol keeps its place, and no new one may be added.</text>
+    <text x="740" y="888">Digits stay digits, and signs stay signs. Work out × and / before + and −.</text>
     </g>
     <text x="740" y="956" font-size="34" text-anchor="middle">{effort.grade().name.upper_ascii()}
     <tspan fill="#b3271c">{"★".repeat(effort.points())}</tspan></text>

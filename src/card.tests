@@ -66,8 +66,9 @@ test "a front has just these words" {
       "Deck 7",
       task,
       "to make this equation true",
-      "Every symbol keeps its place. Digits stay digits, and signs stay signs.",
-      "The signs are + − × / and =. Work out × and / before + and −.",
+      "Use only these shapes:",
+      "Every symbol keeps its place, and no new one may be added.",
+      "Digits stay digits, and signs stay signs. Work out × and / before + and −.",
       grade,
       stars,
     ]
@@ -155,6 +156,17 @@ test "no match is off its card, under another picture or less than 4 mm long" {
       }
     }
   }
+}
+
+test "a front's chart is on the card, clear of the equation and at least 6 mm tall" {
+  text = front(Puzzle.check(helpers.row("6+4=4"), 1), 1, 1).xml()
+  tag = eye.between(text, "class=\"chart\"", ">")
+  [x, y] = eye.numbers(eye.between(tag, "translate(", ")")) else panic("the chart has no place")
+  [scale] = eye.numbers(eye.between(tag, "scale(", ")")) else panic("the chart is stretched")
+  (across, down) = (81.0 * F64(Symbol.all.size) * scale, 112.0 * scale)
+  chart = eye.Bounds { left: x - across, top: y - down, right: x + across, bottom: y + down }
+  expect frame.holds(chart) and not eye.panels(text)[0].baize.overlaps(chart)
+  expect chart.bottom - chart.top >= 60.0
 }
 
 test "each answer is written just above the picture of its moves" {

@@ -32,6 +32,7 @@
     <path d="M36 1h0.1M39 3.6h0.1M44 2.2h0.1M35 -2.6h0.1M47 0h0.1M41 0.4h0.1" stroke="#6e0f0b" stroke-opacity="0.45" stroke-width="0.8" stroke-linecap="round"/>
     <ellipse cx="42" cy="-3.2" rx="3.2" ry="1.2" fill="#fff" fill-opacity="0.4"/>
   </g>
+  <path id="stroke" d="M-40 0H40" stroke="#3a2d22" stroke-width="13" stroke-linecap="round"/>
   <use id="gap" href="#outline" fill="#fff" fill-opacity="0.14" stroke-width="2.6" stroke-dasharray="6 4"/>
   <g id="halo" fill="none" stroke-linejoin="round">
     <use href="#outline" stroke-opacity="0.25" stroke-width="14"/>

@@ -90,6 +90,17 @@ fn draw_mat(x: F64) -> Html {
     """
 }
 
+// Draws every symbol as one row. It's in ink, so that nobody takes it for matches to move.
+pub fn draw_chart() -> Html {
+  var strokes = List<Html>()
+  for place in repair.places(Symbol.all) {
+    pose = pose_of(place, Symbol.all.size)
+    strokes.push("<use href=\"#stroke\" transform=\"{pose.transform()}\"/>\n")
+  }
+
+  "{strokes}"
+}
+
 // Draws the false equation, with an arrow from each match that moves to the gap that it fills.
 pub fn draw_moves(printed: [Symbol], moves: [Move]) -> Html {
   var marks = List<Html>(), arrows = List<Html>()
