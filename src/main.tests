@@ -112,6 +112,18 @@ fn pictures_in(place: Str) -> List<Text?> {
   })
 }
 
+test "every kind of picture asks for paper that it fills exactly" with scenarios {
+  with_tool(() => {
+    expect run_command("-n 2 -s 1 -m 1 -o quiz").exit_code == 0
+    for saved in pictures_in("quiz") {
+      svg = saved else panic("a picture is missing")
+      (across, down) = (eye.between(svg, " width=\"", "\""), eye.between(svg, " height=\"", "\""))
+      expect svg.count("@page") == 1
+      expect eye.between(svg, "@page \{", "}").trim() == "size: {across} {down}; margin: 0"
+    }
+  })
+}
+
 test "whatever fails, a folder that has a key has the whole deck" with scenarios {
   set_time_limit(120s)
   with_tool(() => {
