@@ -17,7 +17,7 @@ The last of those prints:
 The same seed and options make the same deck. The `--out` folder has to be new or empty, and gets:
 
 - `card-001-front.svg`, `card-001-back.svg` and so on, at A6 size.
-- `sheet-001-front.svg`, `sheet-001-back.svg` and so on, with four cards on landscape A4. Print them at full size, on both sides, flipping on the short edge.
+- `sheet-001-front.svg`, `sheet-001-back.svg` and so on, with four cards on landscape A4. Each asks a browser for that paper, with no margin. Print them at full size, on both sides, flipping on the short edge.
 - `key.txt`.
 
 The exit code is 1 if the puzzles run out, which takes thousands, 2 for a wrong option, and 3 if the deck can't be written.
@@ -54,5 +54,5 @@ The proofs stop at the list of puzzles, and don't rule out a crash or a run that
 - **That a deck can be filled,** and that the command passes on its options.
 - **The key's text.** Tests read it back, make each move with loose sticks and score it afresh. For a few cards, they also try every move and ask the referee whether an answer is missing.
 - **That a front's rules are the ones that the proofs use.** A simulated player reads a front, and tries new symbols and the other usual shapes of 6, 7 and 9 unless it rules them out. They have to find just the card's answers.
-- **The cards and sheets.** Tests read the sticks back from the SVG's coordinates, follow each arrow to its answer, and check that no picture covers another. A front has to have just its usual words, and no mark of a move. Nothing renders them.
+- **The cards and sheets.** Tests read the sticks back from the SVG's coordinates, follow each arrow to its answer, and check that no picture covers another. A front has to have just its usual words, and no mark of a move. If Chromium is installed, it has to print each kind of file on one page of the right size. No test looks at the pixels.
 - **Saving.** With simulated crashes and disk faults, a folder that has a key has to have the whole deck.

@@ -11,16 +11,18 @@ pub const height = 1050
 // A part of a face, which by default is as wide as the frame allows.
 data Area { x: Int = 90, y: Int, across: Int = 1300, down: Int }
 
-// Wraps a drawing as an SVG file that prints at its true size.
+// Wraps a drawing as an SVG file that prints at its true size. Without the page rule, a browser
+// would shrink it to fit upright paper. Html forbids <style> in <svg>, so the wrapper is plain
+// text.
 pub fn svg_file(drawing: Html, across: Int = width, down: Int = height) -> Text {
-  file: Html = """
+  """
     <svg xmlns="http://www.w3.org/2000/svg" width="{across / 10}mm" height="{down / 10}mm"
       viewBox="0 0 {across} {down}" font-family="Georgia, 'DejaVu Serif', serif" fill="#3a2d22">
-    {picture.definitions}{drawing}
+    <style>@page \{ size: {across / 10}mm {down / 10}mm; margin: 0 }</style>
+    {picture.definitions.xml()}{drawing.xml()}
     </svg>
 
     """
-  file.xml()
 }
 
 // The key is only complete under the search's rules, so a front has to state them all.

@@ -12,7 +12,8 @@ pub fn numbers(text: Str) -> List<F64> { text.words().filter_map(word => word.to
 
 // Returns all the writing in a picture, in order.
 pub fn writing(svg: Str) -> List<Text> {
-  svg.split('>').map(part => "{part.cut('<').0.trim()}").filter(text => not text.is_empty())
+  shown = svg.split('>').filter(part => not part.ends_with("</style"))
+  shown.map(part => "{part.cut('<').0.trim()}").filter(text => not text.is_empty())
 }
 
 // Finds where each copy of a shape, such as "match", lies in a row of this many symbols.
