@@ -1,8 +1,10 @@
 # Notes
 
 ## Open questions
-- **Which repairs are legal?** The spec says "fixed stick positions". We take it that every symbol keeps its place, a digit stays a digit and a sign stays a sign. So nobody may add or remove a symbol, read `+` less its bar as `1`, make `≠` or turn the card over.
+- **Which repairs are legal?** The spec says "fixed stick positions". We take it that every symbol keeps its place, a digit stays a digit and a sign stays a sign. So nobody may add or remove a symbol, read `+` less its bar as `1`, make `≠` or turn the card over. Allowing a new symbol, or a five-stick 6 or 9 and a four-stick 7, would give about a quarter of today's cards more answers.
 - **Are `5 = 5 = 5`, `05 + 3 = 8`, `3 / 2 × 4 = 6` and `2 − 5 + 7 = 4` true in whole-number arithmetic?** A table could argue either way. We call them arguable, and discard any puzzle that can be turned into one, so the key is complete however the host would rule.
+- **Should a deck's number be enough to make it again?** Today it's only the seed. Another `--count`, `--moves` or `--grade` makes different cards that are also marked "Deck 7", and the key doesn't record the options. They could be printed on the key and the cards.
+- **Should one traveling stick make a card medium?** Today it adds a star, so a one-move card goes from one star to two and is still easy. Giving it two points would always change the word on a one-move card that keeps its signs.
 
 ## Rules that must always hold
 1. The equation on the front of a card is false.

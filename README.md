@@ -20,7 +20,7 @@ The same seed and options make the same deck. The `--out` folder has to be new o
 - `sheet-001-front.svg`, `sheet-001-back.svg` and so on, with four cards on landscape A4. Each asks a browser for that paper, with no margin. Print them at full size, on both sides, flipping on the short edge.
 - `key.txt`.
 
-The exit code is 1 if the puzzles run out, which takes thousands, 2 for a wrong option, and 3 if the deck can't be written.
+The exit code is 1 if the puzzles run out, which takes thousands, 2 for a wrong option, and 3 if the deck can't be written. A closed pipe ends it quietly with 141.
 
 ## The game
 Digits have seven stick positions, as on a calculator. Signs have five, which make `+ − × / =`. A move takes one stick to an empty position. Every symbol keeps its place, none may be added, digits stay digits and signs stay signs. `×` and `/` come before `+` and `−`. Each front gives these rules, with a chart of the one shape that each symbol has.
@@ -43,7 +43,7 @@ For every puzzle, under the rules above, it's proved that:
 
 It's also proved that:
 
-- The check of a would-be puzzle refuses it only if it isn't false, fewer moves fix it, it has no repair, or a repair is arguable (see NOTES.md).
+- The check of a would-be puzzle refuses it only if it isn't false, fewer moves make it true or arguable, it has no repair, or a repair is arguable (see NOTES.md).
 - A deck has as many puzzles as were ordered, of the right moves and grade, with the easiest first. No two have the same equation, and none has more than four repairs.
 
 The proofs stop at the list of puzzles, and don't rule out a crash or a run that never ends. The rest is only tested:

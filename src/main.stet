@@ -17,7 +17,7 @@ data Options {
   count: Count = 12,  // how many puzzles to make
   moves: MoveCount?,  // only puzzles with this many moves
   grade: Grade?,      // only puzzles of this grade
-  seed: u64?,         // the deck's number, to make the same deck again
+  seed: u64?,         // the deck's number, which with the same options makes it again
   out: cli.File?,     // save SVG cards and the key in this new or empty folder
 }
 
