@@ -1,10 +1,7 @@
 # Notes
 
 ## Open questions
-- **Which repairs are legal?** The spec says "fixed stick positions". We take it that every symbol keeps its place, a digit stays a digit and a sign stays a sign. So nobody may add or remove a symbol, read `+` less its bar as `1`, make `≠` or turn the card over. Allowing a new symbol, or a five-stick 6 or 9 and a four-stick 7, would give about a quarter of today's cards more answers.
-- **Are `5 = 5 = 5`, `05 + 3 = 8`, `3 / 2 × 4 = 6` and `2 − 5 + 7 = 4` true in whole-number arithmetic?** A table could argue either way. We call them arguable, and discard any puzzle that can be turned into one, so the key is complete however the host would rule.
-- **Should a deck's number be enough to make it again?** Today it's only the seed. Another `--count`, `--moves` or `--grade` makes different cards that are also marked "Deck 7", and the key doesn't record the options. They could be printed on the key and the cards.
-- **Should one traveling stick make a card medium?** Today it adds a star, so a one-move card goes from one star to two and is still easy. Giving it two points would always change the word on a one-move card that keeps its signs.
+- **Is `3 + 5 = 8` the same answer as `5 + 3 = 8`?** We take it that two rounds only share an answer if it has the same symbols in the same order. So one night may have both.
 
 ## Rules that must always hold
 1. The equation on the front of a card is false.
@@ -13,12 +10,22 @@
 4. Nobody who keeps to the rules on a card's front finds a repair that isn't in the key.
 5. Following the arrows on a card's back turns its front into the answer.
 6. A repair is graded higher when a stick travels between symbols or a sign changes.
+7. No round of a night gives another away: no two share a front or an answer.
+8. Every round is what its line of the plan asked for, and the host's own equations have every guarantee that a dealt puzzle has.
+9. Every table gets each round's puzzle exactly once, with no answer on it.
 
 ## Other rules
+- Every symbol keeps its place, a digit stays a digit and a sign stays a sign. So nobody may add or remove a symbol, read `+` less its bar as `1`, make `≠` or turn the card over.
+- An equation is *arguable* if its sides are equal but it isn't written in plain whole numbers, as in `5 = 5 = 5`, `05 + 3 = 8`, `3 / 2 × 4 = 6` and `2 − 5 + 7 = 4`. A puzzle that can be turned into one, in its stated number of moves or fewer, is discarded.
+- A deck's number is only its seed. Other options, or another plan, make different cards with the same number.
+- A traveling stick adds one star, and needn't change the grade's word.
 - Each digit has one shape: 6 and 9 take six sticks, 7 takes three, and 1 stands at the right of its place.
 - A printed equation and its answers have one equals sign and no leading zero, and no step of them is negative or a fraction. A repair may move the equals sign.
-- Puzzles start from `a ? b = c` with numbers up to 99, or from three single digits and a result up to 99.
+- Dealt puzzles start from `a ? b = c` with numbers up to 99, or from three single digits and a result up to 99.
 - A puzzle with more than four repairs is discarded, so that a back can show them all.
-- No two cards in a deck have the same front, and the easiest come first.
-- Each starting equation is tried once for a deck. If they run out before the deck is full, the command says how many puzzles it found, and prints and saves no deck.
-- The key is saved last. A failed save leaves some cards and no key, and the folder has to be emptied before another try.
+- Without a plan, no two cards in a deck have the same front, and the easiest come first. Two may share an answer.
+- Each starting equation is tried once for a deck, or once for each dealt round of a plan. If they run out before the deck is full, the command says how many puzzles it found, and prints and saves no deck.
+- A plan is UTF-8, and may begin with a byte-order mark. Spaces and tabs at either end of a line don't count, even before a `#`. Grades and `x` are in lower case.
+- A plan is read from the top, and only its first fault is reported. A 51st round is such a fault. Nothing is dealt until the whole plan has passed.
+- Where `+` becomes `×`, or the reverse, a back's two arrows keep apart, and each has a shaft that can be followed.
+- The key is saved last, after any sheets for the tables. A failed save leaves some cards and no key, and the folder has to be emptied before another try.
