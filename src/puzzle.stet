@@ -43,7 +43,7 @@ pub type Puzzle {
     }
   }
 
-pub type Rejection = not_false | fewer_moves | arguable_repair | no_repair
+pub type Rejection = not_false | fewer_moves | arguable_repair(Row) | no_repair
 
 // Whether a host might accept this row from a player.
 spec fn could_be_allowed(row: Row) -> Bool { is_true(row) or judge(row) == :arguable }
@@ -64,14 +64,12 @@ pub fn Puzzle.check(printed: [Symbol], moves: MoveCount) -> Puzzle {
 
   claim if fails Rejection.no_repair {
     every row: Row {
-      if is_moves_away(printed, row, moves) { not is_true(row) }
+      if is_moves_away(printed, row, moves) { not could_be_allowed(row) }
     }
   }
 
-  claim if fails Rejection.arguable_repair {
-    any row: Row {
-      is_moves_away(printed, row, moves) and judge(row) == :arguable
-    }
+  claim if fails Rejection.arguable_repair(row) {
+    is_moves_away(printed, row, moves) and judge(row) == :arguable
   }
 
   if judge(printed) != :wrong { fail Rejection.not_false }
@@ -81,12 +79,40 @@ pub fn Puzzle.check(printed: [Symbol], moves: MoveCount) -> Puzzle {
 
   answers = rearrangements(printed, moves).filter(row => balances(row))
   if answers.is_empty() { fail Rejection.no_repair }
-  if answers.any(answer => judge(answer) == :arguable) { fail Rejection.arguable_repair }
+  if answers.first_where(answer => judge(answer) == :arguable) is some(row) {
+    fail Rejection.arguable_repair(row)
+  }
 
   repairs = answers.map(answer => Repair(printed, answer))
   prove answers.all_distinct(row => row)
   prove repairs.all_distinct(repair => repair.answer)
   Puzzle { printed, moves, repairs: repairs.sorted_by(repair => repair.effort.points()) }
+}
+
+// Checks a row that comes with no number of moves. It fails with `no_repair` if two can't fix it.
+pub fn Puzzle.with_fewest_moves(printed: [Symbol]) -> Puzzle {
+  claim if succeeds { result.printed == printed }
+
+  // A row is only refused for a reason that's true of it.
+  claim never fails Rejection.fewer_moves
+  claim if fails Rejection.not_false { not is_false(printed) }
+  claim if fails Rejection.no_repair { is_out_of_reach(printed, 2) }
+  claim if fails Rejection.arguable_repair(row) {
+    judge(row) == :arguable and any moves in 1..=2 {
+      is_moves_away(printed, row, moves) and is_out_of_reach(printed, moves - 1)
+    }
+  }
+
+  Puzzle.check(printed, 1) catch :no_repair { Puzzle.check(printed, 2) }
+}
+
+// Whether this many moves, or fewer, never make anything that a host might accept.
+spec fn is_out_of_reach(printed: [Symbol], most: Int) -> Bool {
+  every row: Row {
+    every moves in 0..=most {
+      if is_moves_away(printed, row, moves) { not could_be_allowed(row) }
+    }
+  }
 }
 
 // A puzzle is only as hard as its easiest repair.
