@@ -27,5 +27,6 @@
 - Each starting equation is tried once for a deck, or once for each dealt round of a plan. If they run out before the deck is full, the command says how many puzzles it found, and prints and saves no deck.
 - A plan is UTF-8, and may begin with a byte-order mark. Spaces and tabs at either end of a line don't count, even before a `#`. Grades and `x` are in lower case.
 - A plan is read from the top, and only its first fault is reported. A 51st round is such a fault. Nothing is dealt until the whole plan has passed.
+- A back with three or four repairs of a ten-symbol equation gives each a line of its own, so that no match is under 4 mm long.
 - Where `+` becomes `×`, or the reverse, a back's two arrows keep apart, and each has a shaft that can be followed.
 - The key is saved last, after any sheets for the tables. A failed save leaves some cards and no key, and the folder has to be emptied before another try.

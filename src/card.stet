@@ -8,6 +8,9 @@ import ./symbols { Symbol, spell }
 pub const width = 1480
 pub const height = 1050
 
+// With more symbols than this in half a card's width, a match would be less than 4 mm long.
+const most_in_half_width = 9
+
 // A part of a face, which by default is as wide as the frame allows.
 data Area { x: Int = 90, y: Int, across: Int = 1300, down: Int }
 
@@ -50,8 +53,11 @@ pub fn front(puzzle: Puzzle, number: Int, seed: u64) -> Html {
 pub fn back(puzzle: Puzzle, number: Int, seed: u64) -> Html {
   count = puzzle.repairs.size
   var parts: List<Html> = [blank(number, seed)]
+  is_stacked = count > 2 and puzzle.printed.size > most_in_half_width
+  heading = if is_stacked { small_heading } else { large_heading }
   for index, repair in puzzle.repairs {
-    parts.push(show_repair(puzzle.printed, repair, repair_area(index, count)))
+    area = if is_stacked { stacked_area(index, count) } else { repair_area(index, count) }
+    parts.push(show_repair(puzzle.printed, repair, area, heading))
   }
 
   if puzzle.repairs is [only] {
@@ -84,11 +90,23 @@ fn repair_area(index: Size, count: Size) -> Area {
   Area { x: 90 + at * pitch, y, across: pitch - 10, down: 408 }
 }
 
+// The repairs of a longer row get a line each.
+fn stacked_area(index: Size, count: Size) -> Area {
+  pitch = 824 / count
+  Area { y: 86 + index * pitch, down: pitch - 4 }
+}
+
+// The size of an answer's type, and the room that it takes.
+data Heading { size: Int, down: Int }
+
+const large_heading = Heading { size: 62, down: 76 }
+const small_heading = Heading { size: 40, down: 50 }
+
 // Writes the answer above a picture of its moves.
-fn show_repair(printed: [Symbol], repair: Repair, area: Area) -> Html {
-  below = Area { ..area, y: area.y + 76, down: area.down - 76 }
+fn show_repair(printed: [Symbol], repair: Repair, area: Area, heading: Heading) -> Html {
+  below = Area { ..area, y: area.y + heading.down, down: area.down - heading.down }
   """
-    <text x="{area.x + area.across / 2}" y="{area.y + 60}" font-size="62" font-weight="bold"
+    <text x="{area.x + area.across / 2}" y="{area.y + heading.size - 2}" font-size="{heading.size}" font-weight="bold"
       fill="#b3271c" text-anchor="middle">{spell(repair.answer)}</text>
     {panel(picture.draw_moves(printed, repair.moves), printed.size, below)}
     """

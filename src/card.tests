@@ -94,7 +94,7 @@ test "a front has no mark that hints at a move" {
 }
 
 test "following a back's arrows turns the front into each answer" {
-  for puzzle in deck.deal(deck.Order { count: 200, seed: 1 }) {
+  for puzzle in deck.deal(deck.Order { count: 200, seed: 1 }) + own_puzzles() {
     columns = puzzle.printed.size
     face = back(puzzle, 1, 1)
     rows = rows_of(face)
@@ -119,11 +119,23 @@ test "following a back's arrows turns the front into each answer" {
   }
 }
 
+// A host's own equations can be shorter or longer than any that's dealt.
+fn own_puzzles() -> List<Puzzle> {
+  shortest = "8=3 5=8 5=2"
+  longer = "24+6×7=85 688+1=694 7+7=96+58 82=9×9−28"
+  longest = "41×4+6=5/1 867−41=958 1×2×3×4=10 0/9×4094=8"
+  puzzles = "{shortest} {longer} {longest}".words()
+    .map(text => { Puzzle.with_fewest_moves(helpers.row(text)) })
+
+  expect puzzles.map(puzzle => puzzle.repairs.size) == [1, 2, 3, 1, 2, 3, 4, 1, 2, 3, 4]
+  puzzles
+}
+
 // This has every number of repairs.
 fn varied_deck() -> List<Puzzle> {
   puzzles = deck.deal(deck.Order { count: 200, seed: 2 })
   expect Set.of(puzzles.map(puzzle => puzzle.repairs.size)).size == deck.most_repairs
-  puzzles
+  puzzles + own_puzzles()
 }
 
 test "a back writes each answer in the order of its pictures, and counts them" {

@@ -45,7 +45,7 @@ fn read_place(words: Str, printed: [Symbol]) -> Place {
       only
     }
     [ordinal, glyph] => {
-      ordinals = "first second third fourth fifth sixth".words().list()
+      ordinals = "first second third fourth fifth sixth seventh eighth ninth".words().list()
       columns_of(glyph, printed)[ordinals.find(ordinal) else panic("not an ordinal")]
     }
     else => panic("not a symbol's name")

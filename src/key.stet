@@ -3,7 +3,10 @@ import ./puzzle { Puzzle }
 import ./repair { Move }
 import ./symbols { Symbol, spell }
 
-const ordinals: [Str] = ["first", "second", "third", "fourth", "fifth", "sixth"]
+// An equation of ten symbols has at most nine digits.
+const ordinals: [Str] = [
+  "first", "second", "third", "fourth", "fifth", "sixth", "seventh", "eighth", "ninth",
+]
 
 pub fn write(puzzles: [Puzzle], seed: u64) -> Text {
   var text = "Move One Matchstick: the key to deck {seed}\n"

@@ -37,9 +37,16 @@ test "the key gives both moves of a third and a fourth repair" {
     """
 }
 
-test "each of the longest row's six digits has its own name" {
+test "each of the longest dealt row's six digits has its own name" {
   expect [0, 1, 3, 4, 6, 7].map(column => name_symbol(row("11+11=11"), column)).join(", ")
     == "the first 1, the second 1, the third 1, the fourth 1, the fifth 1, the sixth 1"
+}
+
+test "a host's own equation can have more of one digit" {
+  expect [7, 8, 9].map(column => name_symbol(row("1=11111111"), column)).join(", ")
+    == "the seventh 1, the eighth 1, the ninth 1"
+  expect write([Puzzle.with_fewest_moves(row("6×666666=6"))], 1).lines().last()
+    == "  0 × 666666 = 0   middle of the first 6 → its upper right; middle of the eighth 6 → its upper right"
 }
 
 test "a host who follows a large key's words makes every answer of every card" {
