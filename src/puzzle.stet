@@ -122,3 +122,22 @@ pub fn Puzzle.effort(self) -> Effort {
 
   @repairs[0].effort
 }
+
+// Whether two puzzles share neither a front nor an answer.
+pub spec fn are_independent(a: Puzzle, b: Puzzle) -> Bool {
+  a.printed != b.printed and every ours in a.repairs {
+    every theirs in b.repairs { ours.answer != theirs.answer }
+  }
+}
+
+pub fn Puzzle.gives_away(self, other: Puzzle) -> Bool {
+  claim result == not are_independent(self, other)
+
+  @printed == other.printed or @shared_answer(other) is not none
+}
+
+pub fn Puzzle.shared_answer(self, other: Puzzle) -> Row? {
+  common =
+    try @repairs.first_where(ours => other.repairs.any(theirs => theirs.answer == ours.answer))
+  common.answer
+}

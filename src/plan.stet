@@ -1,0 +1,142 @@
+// Reads a host's plan for a quiz night, which has a line for each round.
+import ./arithmetic { judge }
+import ./deck { most_repairs }
+import ./puzzle { MoveCount, Puzzle, are_independent }
+import ./repair { Grade }
+import ./symbols { Row, Symbol, spell }
+
+const most_rounds = 50
+const most_symbols = 10
+
+// A puzzle for the program to deal, or one that the host wrote. With no `moves`, any will do.
+pub type Round = dealt(grade: Grade, moves: MoveCount?) | own(Puzzle)
+
+pub type Plan { pub readonly rounds: List<Round> }
+  claim 1 <= @rounds.size <= 50
+  claim every round in @rounds { fits_a_card(round) }
+  claim every later in 0..@rounds.size {
+    every earlier in 0..later { can_share_a_night(@rounds[earlier], @rounds[later]) }
+  }
+
+// The claims repeat the limits on purpose, so that a slip in a constant is noticed.
+spec fn fits_a_card(round: Round) -> Bool {
+  if round is :own(puzzle) { puzzle.printed.size <= 10 and puzzle.repairs.size <= 4 } else { true }
+}
+
+spec fn can_share_a_night(a: Round, b: Round) -> Bool {
+  if a is :own(first) and b is :own(second) { are_independent(first, second) } else { true }
+}
+
+// Lines are counted from 1, including those that are skipped.
+pub type Refusal = no_rounds | too_many_rounds | bad_line(line: Int, fault: Fault)
+
+pub type Fault =
+  | not_a_round
+  | too_long
+  | already_true
+  | not_plain
+  | no_repair
+  | arguable(Row)
+  | too_many_repairs(Size)
+  | same_front(line: Int)
+  | same_answer(line: Int, answer: Row)
+
+pub fn Plan.parse(text: Str) -> Plan {
+  var rounds = List<Round>(), line_numbers = List<Int>()
+  for index, written in text.lines() {
+    line = written.trim()
+    if line.is_empty() or line.starts_with("#") { continue }
+
+    round = parse_round(line) catch fault { fail Refusal.bad_line(index + 1, fault) }
+    if rounds.size == most_rounds { fail Refusal.too_many_rounds }
+    for at, earlier in rounds {
+      if clash(earlier, line_numbers[at], round) is some(fault) {
+        fail Refusal.bad_line(index + 1, fault)
+      }
+    }
+
+    rounds.push(round)
+    line_numbers.push(index + 1)
+  }
+
+  if rounds.is_empty() { fail Refusal.no_rounds }
+  Plan { rounds }
+}
+
+fn parse_round(line: Str) -> Round {
+  (word, rest) = line.cut(' ')
+  grade = Grade.from_name(word) else return :own(check_equation(parse_equation(line)))
+  moves = rest else return :dealt(grade, none)
+  match moves {
+    "1" => :dealt(grade, 1)
+    "2" => :dealt(grade, 2)
+    else => fail Fault.not_a_round
+  }
+}
+
+fn parse_equation(line: Str) -> Row {
+  var row = Row()
+  for char in line.chars {
+    if char != ' ' { row.push(symbol_typed_as(char) else fail Fault.not_a_round) }
+  }
+
+  row
+}
+
+fn symbol_typed_as(char: Char) -> Symbol? {
+  match char {
+    '-' => :minus
+    'x' | '*' => :times
+    else => Symbol.all.first_where(symbol => symbol.glyph == "{char}")
+  }
+}
+
+// The length comes first, since it's what keeps the arithmetic in range and the search short.
+fn check_equation(printed: [Symbol]) -> Puzzle {
+  claim if succeeds { result.printed == printed }
+
+  if printed.size > most_symbols { fail Fault.too_long }
+  checked = Puzzle.with_fewest_moves(printed) catch rejection {
+    fail match rejection {
+      :not_false => if judge(printed) == :right { Fault.already_true } else { Fault.not_plain }
+      :no_repair => Fault.no_repair
+      :arguable_repair(row) => Fault.arguable(row)
+      :fewer_moves => panic("the fewest moves were tried first")
+    }
+  }
+
+  if checked.repairs.size > most_repairs { fail Fault.too_many_repairs(checked.repairs.size) }
+  checked
+}
+
+// Says why a round can't follow the earlier one that's on this line.
+fn clash(earlier: Round, line: Int, later: Round) -> Fault? {
+  claim (result is none) == can_share_a_night(earlier, later)
+
+  (:own(first), :own(second)) = (earlier, later) else return none
+  if first.printed == second.printed { return :same_front(line) }
+  :same_answer(line, try first.shared_answer(second))
+}
+
+pub fn Refusal.message(self) -> Text {
+  match self {
+    :no_rounds => "the plan has no rounds"
+    :too_many_rounds => "the plan has more than {most_rounds} rounds"
+    :bad_line(line, fault) => "line {line}: {fault.message()}"
+  }
+}
+
+fn Fault.message(self) -> Text {
+  match self {
+    :not_a_round => "it's neither a grade, such as \"hard\" or \"hard 2\", nor an equation"
+    :too_long => "it's too long, with more than {most_symbols} symbols"
+    :already_true => "it's already true"
+    :not_plain => "it breaks the rules for a printed equation: one equals sign, a number on each "
+      + "side of every sign, no leading zero, and a whole number, 0 or more, at every step"
+    :no_repair => "two moves can't fix it"
+    :arguable(row) => "the fewest moves that balance it can make it arguable, as in {spell(row)}"
+    :too_many_repairs(count) => "it has more than four repairs ({count})"
+    :same_front(line) => "it has the same front as line {line}"
+    :same_answer(line, answer) => "it shares the answer {spell(answer)} with line {line}"
+  }
+}

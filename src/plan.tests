@@ -1,0 +1,119 @@
+import ./helpers { row }
+import ./referee
+import ./search
+
+fn own(text: Str, moves: MoveCount) -> Round { :own(Puzzle.check(row(text), moves)) }
+
+fn refusal(text: Str) -> Refusal? {
+  _ = Plan.parse(text) catch refused { return refused }
+  none
+}
+
+fn fault(line: Str) -> Fault? {
+  :bad_line(1, found) = try refusal(line) else panic("the wrong line was named")
+  found
+}
+
+test "each line is a round, in order" {
+  expect Plan.parse("hard 2\n5 - 1 + 6 = 48\neasy\n6+4=4\nmedium 1\neasy").rounds == [
+    :dealt(:hard, 2),
+    own("5−1+6=48", 2),
+    :dealt(:easy, none),
+    own("6+4=4", 1),
+    :dealt(:medium, 1),
+    :dealt(:easy, none),
+  ]
+}
+
+test "blank lines, comments and what a Windows editor adds are skipped" {
+  expect Plan.parse("\u{feff}# Friday\r\n\r\n \t\r\n easy 1 \r\n  #2+2=4\r\n6+4=4\r\n").rounds
+    == [:dealt(:easy, 1), own("6+4=4", 1)]
+}
+
+test "a sign can be typed in any of its ways, and spaces don't count" {
+  expect Plan.parse(each("27x2=81", "27*2=81", "27×2=81", "2 7  x2 =  8 1")).rounds
+    == [own("27×2=81", 1)]
+  expect Plan.parse(each("9-3=0", "9−3=0")).rounds == [own("9−3=0", 1)]
+}
+
+test "a plan has 1 to 50 rounds" {
+  expect refusal(each("", "\n\n", "# Friday\n")) == :no_rounds
+  expect Plan.parse("# a round\n\neasy\n".repeat(50)).rounds.size == 50
+  expect refusal("easy\n".repeat(51)) == :too_many_rounds
+}
+
+test "a line of neither kind is refused" {
+  grades = ["hard 3", "hard 0", "hard 01", "hard +1", "hard1", "hard 1 2", "Hard", "tricky"]
+  for line in grades[..] + ["easy 6+4=4", "6+4=4 # a classic", "8÷2=3", "6+4=٤", "6+4=4\r9*5=18"] {
+    expect fault(line) == :not_a_round
+  }
+}
+
+test "an equation has at most ten symbols" {
+  expect fault("1 2 0 + 3 0 = 1 6 0") is none
+  expect fault("120+130=260") == :too_long
+  expect fault("{"9".repeat(5000)}=1") == :too_long
+}
+
+test "an unfit equation is refused for its own reason" {
+  expect fault("2+2=4") == :already_true
+  for line in ["5=5=5", "5=5=6", "05+3=9", "7/2=3", "2-5+7=5", "1/0=1", "6+4", "-1=7", "=", "7"] {
+    expect fault(line) == :not_plain
+  }
+
+  expect fault("11+1=88") == :no_repair
+  expect fault("5-5=6") == :arguable(row("5=5=5"))  // One move also makes 5 − 5 = 0.
+  expect fault("968=8") == :arguable(row("008=8"))  // This takes two.
+  expect fault("5+6=6") == :too_many_repairs(5)
+  expect fault("39=50") is none  // This has four.
+}
+
+test "two equations can't share a front or an answer" {
+  expect refusal("easy\n9*5=18\n6+4=4\n\n9 x 5 = 18") == :bad_line(5, :same_front(2))
+  expect refusal("24+32=57\nmedium\n24+35=57") == :bad_line(3, :same_answer(1, row("24+33=57")))
+
+  // Any answer counts, and not just the easiest, which for 5 = 2 is 2 = 2.
+  expect refusal("#\n5=2\n9=4") == :bad_line(3, :same_answer(2, row("3=3")))
+}
+
+test "the first bad line is named, counting those that are skipped" {
+  expect refusal("# Friday\neasy 1\n\n2+2=4\nhard 3\n") == :bad_line(4, :already_true)
+  expect refusal("6+4=4\n6+4=4\nhard 3") == :bad_line(2, :same_front(1))
+  expect refusal("easy\nhard 3\n{"easy\n".repeat(60)}") == :bad_line(2, :not_a_round)
+}
+
+type Number = Int where 0 <= it <= 999
+type Sign = Int where 0 <= it <= 4
+
+test "an equation is taken or refused as the referee would have it" (
+  numbers: [Number; 3],
+  signs: [Sign; 2],
+) {
+  (first, second) = (Symbol.all[10 + signs[0]].glyph, Symbol.all[10 + signs[1]].glyph)
+  line = if each(true, false) {
+    "{numbers[0]}{first}{numbers[1]}={numbers[2]}"
+  } else {
+    "{numbers[0] % 10}={numbers[1] % 10}{first}{numbers[2] % 10}{second}{numbers[0] / 100}"
+  }
+
+  expect faults_allowed(row(line)).has(fault(line))
+}
+
+// Follows the list of refusals in order. There's a choice if several equations are arguable.
+fn faults_allowed(printed: [Symbol]) -> List<Fault?> {
+  if printed.size > 10 { return [:too_long] }
+  if referee.verdict(printed) == :right { return [:already_true] }
+  if referee.verdict(printed) != :wrong { return [:not_plain] }
+  for moves in 1..=2 {
+    rows = search.rearrangements(printed, moves)
+    arguable = rows.filter(made => referee.verdict(made) == :arguable)
+    if not arguable.is_empty() { return arguable.map(made => some(Fault.arguable(made))) }
+    repairs = rows.count(made => referee.verdict(made) == :right)
+    if repairs > 4 { return [:too_many_repairs(repairs)] }
+    if repairs > 0 { return [none] }
+  }
+
+  [:no_repair]
+}
+
+test "any text is either a plan or refused" (text: Text) { _ = refusal(text)?.message() }
