@@ -1,6 +1,6 @@
 // Makes a deck of puzzles by spoiling true equations.
 import random { Rng }
-import ./puzzle { MoveCount, Puzzle }
+import ./puzzle { MoveCount, Puzzle, are_independent }
 import ./repair { Grade }
 import ./search
 import ./sums
@@ -10,7 +10,13 @@ import ./symbols { Row, Symbol }
 pub const most_repairs = 4
 
 // What the host asked for. With no `moves` or no `grade`, any will do.
-pub data Order { count: Int, seed: u64, moves: MoveCount? = none, grade: Grade? = none }
+pub data Order {
+  count: Int,
+  seed: u64,
+  moves: MoveCount? = none,
+  grade: Grade? = none,
+  avoided: List<Puzzle> = [],  // Nothing that's dealt shares a front or an answer with these.
+}
 
 // Every true equation was tried, and they gave only this many puzzles.
 pub data RanOut { made: Size }
@@ -19,6 +25,7 @@ fn Order.accepts(self, puzzle: Puzzle) -> Bool {
   (@moves is none or @moves == puzzle.moves)
     and (@grade is none or @grade == puzzle.effort().grade())
     and puzzle.repairs.size <= most_repairs
+    and not @avoided.any(other => other.gives_away(puzzle))
 }
 
 // This repeats `accepts` and its limit on purpose, so that a slip in either is noticed.
@@ -26,6 +33,7 @@ spec fn suits(puzzle: Puzzle, order: Order) -> Bool {
   (if order.moves is some(moves) { puzzle.moves == moves } else { true })
     and (if order.grade is some(grade) { puzzle.repairs[0].effort.grade() == grade } else { true })
     and puzzle.repairs.size <= 4
+    and every other in order.avoided { are_independent(other, puzzle) }
 }
 
 // Returns different puzzles, with the easiest first.

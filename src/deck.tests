@@ -1,3 +1,4 @@
+import ./helpers
 import ./model
 import ./referee
 
@@ -32,4 +33,14 @@ test "a player who tries every move finds just the listed repairs, and none soon
       expect found.all(row => puzzle.repairs.any(repair => repair.answer == row))
     }
   }
+}
+
+test "a deck shares no front and no answer with the puzzles that it avoids" {
+  // With the same seed, the first puzzles that come up are the very ones to avoid.
+  order = Order { count: 100, seed: 4, moves: 1 }
+  avoided = deal(order)
+  fresh = deal(Order { ..order, avoided })
+  expect fresh.size == 100
+  expect not Set.of(helpers.fronts_and_answers(avoided))
+    .has_any(Set.of(helpers.fronts_and_answers(fresh)))
 }

@@ -1,3 +1,4 @@
+import ./puzzle { Puzzle }
 import ./symbols { Row, Symbol }
 
 // Reads a row such as "12 − 5 = 7".
@@ -5,4 +6,9 @@ pub fn row(text: Str) -> Row {
   text.replace(" ", "").char_list().map(char => {
     Symbol.all.first_where(symbol => symbol.glyph == "{char}") else panic("not a symbol")
   })
+}
+
+pub fn fronts_and_answers(puzzles: [Puzzle]) -> List<Row> {
+  puzzles.map(puzzle => puzzle.printed)
+    + puzzles.flat_map(puzzle => puzzle.repairs.map(repair => repair.answer))
 }

@@ -1,0 +1,49 @@
+// Turns a plan into a puzzle for each round.
+import random
+import ./deck { Order, RanOut }
+import ./plan { Plan, Round }
+import ./puzzle { Puzzle, are_independent }
+
+spec fn is_as_asked(puzzle: Puzzle, round: Round) -> Bool {
+  match round {
+    :own(written) => puzzle == written
+    :dealt(grade, moves) =>
+      puzzle.repairs[0].effort.grade() == grade and (moves is none or moves == puzzle.moves)
+  }
+}
+
+// Returns the puzzles in playing order.
+pub fn deal(plan: Plan, seed: u64) -> List<Puzzle> {
+  claim if succeeds {
+    result.size == plan.rounds.size and every at, puzzle in result {
+      is_as_asked(puzzle, plan.rounds[at]) and puzzle.repairs.size <= 4
+    }
+  }
+
+  // No round gives another away.
+  claim if succeeds {
+    every later in 0..result.size {
+      every earlier in 0..later { are_independent(result[earlier], result[later]) }
+    }
+  }
+
+  own = plan.rounds.filter_map(round => if round is :own(puzzle) { puzzle } else { none })
+  var puzzles = List<Puzzle>()
+  for at, round in plan.rounds {
+    match round {
+      :own(puzzle) => puzzles.push(puzzle)
+      :dealt(grade, moves) => {
+        // Each round is a deck of one, so what it passes over is still there for the next.
+        var rng = random.stream(seed, at)
+        order = Order { count: 1, seed: rng.next(), moves, grade, avoided: own + puzzles }
+        dealt = deck.deal(order) catch _ {
+          fail RanOut { made: plan.rounds[..at].count(earlier => earlier == round) }
+        }
+
+        puzzles.push(dealt[0])
+      }
+    }
+  }
+
+  puzzles
+}
