@@ -29,11 +29,11 @@ pub fn svg_file(drawing: Html, across: Int = width, down: Int = height) -> Text 
 }
 
 // The key is only complete under the search's rules, so a front has to state them all.
-pub fn front(puzzle: Puzzle, number: Int, seed: u64) -> Html {
+pub fn front(puzzle: Puzzle, label: Str, seed: u64) -> Html {
   effort = puzzle.effort()
   task = if puzzle.moves == 1 { "Move one matchstick" } else { "Move two matchsticks" }
   """
-    {blank(number, seed)}
+    {blank(label, seed)}
     <text x="740" y="176" font-size="88" font-weight="bold" fill="#b3271c" text-anchor="middle">{task}</text>
     <text x="740" y="240" font-size="44" font-style="italic" text-anchor="middle">to make this equation true</text>
     {panel(picture.draw_row(puzzle.printed), puzzle.printed.size, Area { y: 272, down: 440 })}
@@ -50,9 +50,9 @@ pub fn front(puzzle: Puzzle, number: Int, seed: u64) -> Html {
 }
 
 // Shows every repair's moves. A lone repair leaves room to show its answer in matches too.
-pub fn back(puzzle: Puzzle, number: Int, seed: u64) -> Html {
+pub fn back(puzzle: Puzzle, label: Str, seed: u64) -> Html {
   count = puzzle.repairs.size
-  var parts: List<Html> = [blank(number, seed)]
+  var parts: List<Html> = [blank(label, seed)]
   is_stacked = count > 2 and puzzle.printed.size > most_in_half_width
   heading = if is_stacked { small_heading } else { large_heading }
   for index, repair in puzzle.repairs {
@@ -113,12 +113,12 @@ fn show_repair(printed: [Symbol], repair: Repair, area: Area, heading: Heading) 
 }
 
 // What both faces share. The numbers let a host match a stray card to its key.
-fn blank(number: Int, seed: u64) -> Html {
+fn blank(label: Str, seed: u64) -> Html {
   """
     <rect width="{width}" height="{height}" fill="#fbf4e2"/>
     <rect x="52" y="52" width="1376" height="946" rx="30" fill="none" stroke="#b3271c" stroke-width="7"/>
     <rect x="65" y="65" width="1350" height="920" rx="20" fill="none" stroke="#b3271c" stroke-width="2"/>
-    <text x="96" y="956" font-size="34" font-weight="bold">Card {number}</text>
+    <text x="96" y="956" font-size="34" font-weight="bold">{label}</text>
     <text x="1384" y="956" font-size="24" text-anchor="end">Deck {seed}</text>
     """
 }

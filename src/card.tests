@@ -11,7 +11,7 @@ fn rows_of(face: Html) -> List<Text> {
 
 test "a front shows the false equation, its task and its grade, and no answer" {
   for puzzle in deck.deal(deck.Order { count: 30, seed: 1 }) {
-    face = front(puzzle, 3, 7)
+    face = front(puzzle, "Card 3", 7)
     expect rows_of(face).map(row => eye.read_row(row, puzzle.printed.size))
       == [some(puzzle.printed)]
     text = face.xml()
@@ -26,7 +26,7 @@ test "a front shows the false equation, its task and its grade, and no answer" {
 
 // What a player who keeps to the puzzle's front could offer after this many moves.
 fn offered(puzzle: Puzzle, moves: Size) -> List<Text> {
-  player.answers(front(puzzle, 1, 1).xml(), puzzle.printed.size, moves)
+  player.answers(front(puzzle, "Card 1", 1).xml(), puzzle.printed.size, moves)
 }
 
 test "a front rules out a digit's other shapes" {
@@ -61,7 +61,7 @@ fn own_words(puzzle: Puzzle) -> (Text, Text, Text) {
 test "a front has just these words" {
   for puzzle in deck.deal(deck.Order { count: 100, seed: 1 }) {
     (task, grade, stars) = own_words(puzzle)
-    expect eye.writing(svg_file(front(puzzle, 3, 7))) == [
+    expect eye.writing(svg_file(front(puzzle, "Card 3", 7))) == [
       "Card 3",
       "Deck 7",
       task,
@@ -78,7 +78,7 @@ test "a front has just these words" {
 test "a front has no mark that hints at a move" {
   var remainders = Set<(Int, Text)>()
   for puzzle in deck.deal(deck.Order { count: 100, seed: 1 }) {
-    text = front(puzzle, 3, 7).xml()
+    text = front(puzzle, "Card 3", 7).xml()
     expect not text.contains("#halo") and not text.contains("#gap") and eye.arrows(text).is_empty()
 
     // Apart from the false equation and a card's own words, fronts differ only in their scale,
@@ -96,7 +96,7 @@ test "a front has no mark that hints at a move" {
 test "following a back's arrows turns the front into each answer" {
   for puzzle in deck.deal(deck.Order { count: 200, seed: 1 }) + own_puzzles() {
     columns = puzzle.printed.size
-    face = back(puzzle, 1, 1)
+    face = back(puzzle, "Card 1", 1)
     rows = rows_of(face)
     expect rows.size == max(2, puzzle.repairs.size)
     if puzzle.repairs is [only] { expect eye.read_row(rows[1], columns) == only.answer }
@@ -149,7 +149,7 @@ test "a back writes each answer in the order of its pictures, and counts them" {
     var expected: List<Text> = ["Card 3", "Deck 7"]
     for repair in puzzle.repairs { expected.push(spell(repair.answer)) }
     expected.push(captions[puzzle.repairs.size - 1])
-    expect eye.writing(svg_file(back(puzzle, 3, 7))) == expected
+    expect eye.writing(svg_file(back(puzzle, "Card 3", 7))) == expected
   }
 }
 
@@ -157,7 +157,7 @@ const frame = eye.Bounds { left: 65.0, top: 65.0, right: 1415.0, bottom: 985.0 }
 
 test "no match is off its card, under another picture or less than 4 mm long" {
   for puzzle in varied_deck() {
-    for face in [front(puzzle, 1, 1), back(puzzle, 1, 1)] {
+    for face in [front(puzzle, "Card 1", 1), back(puzzle, "Card 1", 1)] {
       panels = eye.panels(face.xml())
       expect panels.size == rows_of(face).size
       for index, shown in panels {
@@ -171,7 +171,7 @@ test "no match is off its card, under another picture or less than 4 mm long" {
 }
 
 test "a front's chart is on the card, clear of the equation and at least 6 mm tall" {
-  text = front(Puzzle.check(helpers.row("6+4=4"), 1), 1, 1).xml()
+  text = front(Puzzle.check(helpers.row("6+4=4"), 1), "Card 1", 1).xml()
   tag = eye.between(text, "class=\"chart\"", ">")
   [x, y] = eye.numbers(eye.between(tag, "translate(", ")")) else panic("the chart has no place")
   [scale] = eye.numbers(eye.between(tag, "scale(", ")")) else panic("the chart is stretched")
@@ -183,7 +183,7 @@ test "a front's chart is on the card, clear of the equation and at least 6 mm ta
 
 test "each answer is written just above the picture of its moves" {
   for puzzle in varied_deck() {
-    text = back(puzzle, 1, 1).xml()
+    text = back(puzzle, "Card 1", 1).xml()
     panels = eye.panels(text)
     for index, repair in puzzle.repairs {
       tag = text.cut_text(">{spell(repair.answer)}<").0.cut_last('<').1 else panic("no heading")
@@ -197,7 +197,8 @@ test "each answer is written just above the picture of its moves" {
 // A browser silently leaves out a shape that isn't defined.
 test "a file defines every shape and paint that it refers to" {
   puzzle = deck.deal(deck.Order { count: 1, seed: 7 })[0]
-  file = svg_file(if each(true, false) { front(puzzle, 1, 7) } else { back(puzzle, 1, 7) })
+  file =
+    svg_file(if each(true, false) { front(puzzle, "Card 1", 7) } else { back(puzzle, "Card 1", 7) })
   for (open, close) in [("href=\"#", "\""), ("url(#", ")")] {
     parts = file.split_text(open).list()
     for part in parts[1..] { expect file.count(" id=\"{part.cut_text(close).0}\"") == 1 }

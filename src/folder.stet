@@ -2,6 +2,7 @@
 import io
 import markup
 import ./card
+import ./deck { Unit }
 import ./key
 import ./puzzle { Puzzle }
 import ./sheet { Side, cards_per_sheet }
@@ -9,26 +10,26 @@ import ./sheet { Side, cards_per_sheet }
 // The folder has to be new or empty, so that an old deck's cards are never lost, or left beside a
 // key that isn't theirs. The key is saved last, so a folder that has one is complete. If two
 // runs race, both begin with the same file, and only one can create it.
-pub fn save_deck(folder: Path, puzzles: [Puzzle], seed: u64) {
+pub fn save_deck(folder: Path, puzzles: [Puzzle], unit: Unit, seed: u64) {
   io.make_folders(folder)
   if not io.list_names(folder).is_empty() { fail io.error(folder, :not_empty) }
 
   for first in 0..puzzles.size by cards_per_sheet {
     group = puzzles[first..].first_items(cards_per_sheet)
-    for side in Side.all { save_side(folder, group, first, side, seed) }
+    for side in Side.all { save_side(folder, group, first, side, unit, seed) }
   }
 
-  io.save_new("{folder}/key.txt", key.write(puzzles, seed))
+  io.save_new("{folder}/key.txt", key.write(puzzles, unit, seed))
 }
 
 // Saves one side of a sheet, and of each card on it. `first` is where the group starts in the deck.
-fn save_side(folder: Path, group: [Puzzle], first: Size, side: Side, seed: u64) {
+fn save_side(folder: Path, group: [Puzzle], first: Size, side: Side, unit: Unit, seed: u64) {
   var faces = List<Html>()
   for index, puzzle in group {
     number = first + index + 1
     face = match side {
-      :front => card.front(puzzle, number, seed)
-      :back => card.back(puzzle, number, seed)
+      :front => card.front(puzzle, unit.label(number), seed)
+      :back => card.back(puzzle, unit.label(number), seed)
     }
 
     io.save_new("{folder}/card-{number.zero_pad(3)}-{side.name}.svg", card.svg_file(face))

@@ -1,4 +1,5 @@
 // The host's key, which lists every repair of every puzzle.
+import ./deck { Unit }
 import ./puzzle { Puzzle }
 import ./repair { Move }
 import ./symbols { Symbol, spell }
@@ -8,17 +9,17 @@ const ordinals: [Str] = [
   "first", "second", "third", "fourth", "fifth", "sixth", "seventh", "eighth", "ninth",
 ]
 
-pub fn write(puzzles: [Puzzle], seed: u64) -> Text {
+pub fn write(puzzles: [Puzzle], unit: Unit, seed: u64) -> Text {
   var text = "Move One Matchstick: the key to deck {seed}\n"
-  for index, puzzle in puzzles { text.add("\n{entry(index + 1, puzzle)}") }
+  for index, puzzle in puzzles { text.add("\n{entry(unit.label(index + 1), puzzle)}") }
   text
 }
 
-fn entry(number: Int, puzzle: Puzzle) -> Text {
+fn entry(label: Str, puzzle: Puzzle) -> Text {
   effort = puzzle.effort()
   task = "move {puzzle.moves} of {symbols.stick_count(puzzle.printed)} matches"
   grade = "{effort.grade().name}, {effort.points().with_noun("point", "points")}"
-  var text = "Card {number}: {spell(puzzle.printed)}  ({task}; {grade})\n"
+  var text = "{label}: {spell(puzzle.printed)}  ({task}; {grade})\n"
   for repair in puzzle.repairs {
     steps = repair.moves.map(move => describe(puzzle.printed, move))
     text.add("  {spell(repair.answer)}   {steps.join("; ")}\n")

@@ -1,47 +1,72 @@
 // The matchsticks command.
 import cli
 import io
-import ./deck
+import system
+import ./deck { Unit }
 import ./folder
 import ./key
-import ./puzzle { MoveCount }
+import ./night
+import ./plan { Plan, Refusal }
+import ./puzzle { MoveCount, Puzzle }
 import ./repair { Grade }
 
 // A seed that the program picks is short enough to copy from a card.
 const fresh_seeds = 1_000_000
 
+const default_count = 12
+
 type Count = Int where it >= 1
 
 // Makes false matchstick equations that one or two moves put right, and prints their key.
 data Options {
-  count: Count = 12,  // how many puzzles to make
+  count: Count?,      // how many puzzles to make, or else 12
   moves: MoveCount?,  // only puzzles with this many moves
   grade: Grade?,      // only puzzles of this grade
+  plan: cli.File?,    // make a quiz night, with a line for each round: easy, hard 2 or 6+4=4
   seed: u64?,         // the deck's number, which with the same options makes it again
   out: cli.File?,     // save SVG cards and the key in this new or empty folder
 }
+  where plan is none or (count is none and moves is none and grade is none),
+    "--plan can't be used with --count, --moves or --grade"
 
 Options is cli.Cli {
   count as "-n --count",
   moves as "-m --moves",
   grade as "-g --grade",
+  plan as "--plan FILE",
   seed as "-s --seed",
   out as "-o --out FOLDER"
+}
+
+fn make_puzzles(options: Options, seed: u64) -> List<Puzzle> {
+  if options.plan is some(file) {
+    return night.deal(Plan.parse(io.read_text(file.path())), seed)
+  }
+
+  count = options.count else default_count
+  deck.deal(deck.Order { count, seed, moves: options.moves, grade: options.grade })
 }
 
 fn main() -> u8 {
   options = cli.read<Options>("matchsticks") catch e { return cli.report(e) }
   seed = options.seed else u64(Random.below(fresh_seeds))
-  order = deck.Order { count: options.count, seed, moves: options.moves, grade: options.grade }
-  puzzles = deck.deal(order) catch e {
-    return io.report(1, "matchsticks: the equations ran out after {e.made} puzzles of that kind")
+  puzzles = make_puzzles(options, seed) catch e {
+    return match e {
+      io.Error(error) => io.report(2, "matchsticks: the plan can't be read: {error}")
+      Refusal(refusal) => io.report(2, "matchsticks: {system.unquoted_line(refusal.message())}")
+      deck.RanOut { made } =>
+        io.report(1, "matchsticks: the equations ran out after {made} puzzles of that kind")
+    }
   }
 
+  unit: Unit = if options.plan is none { :card } else { :round }
   if options.out is some(out) {
-    folder.save_deck(out.path(), puzzles, seed) catch e { return io.report(3, "matchsticks: {e}") }
+    folder.save_deck(out.path(), puzzles, unit, seed) catch e {
+      return io.report(3, "matchsticks: {e}")
+    }
   }
 
-  io.with_stdout(add => add(key.write(puzzles, seed))) catch e {
+  io.with_stdout(add => add(key.write(puzzles, unit, seed))) catch e {
     return io.report(3, "matchsticks: {e}")
   }
 

@@ -1,5 +1,5 @@
 // These tests run the real main on a simulated machine.
-import server/scenarios { CommandResult, check_concurrent, read_file, run_command }
+import server/scenarios { CommandResult, check_concurrent, read_file, run_command, write_file }
 import ./card
 import ./eye
 import ./host
@@ -11,7 +11,8 @@ fn with_tool(scene: fn()) { scenarios.run(main, autostart: false, scene) }
 test "prints the key to the deck that the options describe" with scenarios {
   puzzles = deck.deal(deck.Order { count: 3, seed: 5, moves: 2, grade: :hard })
   with_tool(() => {
-    expect run_command("-n 3 -s 5 -m 2 -g hard") == CommandResult { stdout: key.write(puzzles, 5) }
+    expect run_command("-n 3 -s 5 -m 2 -g hard")
+      == CommandResult { stdout: key.write(puzzles, :card, 5) }
   })
 }
 
@@ -65,12 +66,14 @@ test "a wrong option is refused" with scenarios {
 test "saves each card and the key" with scenarios {
   puzzles = deck.deal(deck.Order { count: 10, seed: 5 })
   with_tool(() => {
-    expect run_command("-n 10 -s 5 -o quiz") == CommandResult { stdout: key.write(puzzles, 5) }
-    expect read_file("quiz/key.txt") == key.write(puzzles, 5)
+    expect run_command("-n 10 -s 5 -o quiz")
+      == CommandResult { stdout: key.write(puzzles, :card, 5) }
+    expect read_file("quiz/key.txt") == key.write(puzzles, :card, 5)
     for index, puzzle in puzzles {
       name = "quiz/card-{(index + 1).zero_pad(3)}"
-      expect read_file("{name}-front.svg") == card.svg_file(card.front(puzzle, index + 1, 5))
-      expect read_file("{name}-back.svg") == card.svg_file(card.back(puzzle, index + 1, 5))
+      expect read_file("{name}-front.svg")
+        == card.svg_file(card.front(puzzle, "Card {index + 1}", 5))
+      expect read_file("{name}-back.svg") == card.svg_file(card.back(puzzle, "Card {index + 1}", 5))
     }
   })
 }
@@ -99,8 +102,10 @@ test "each side of a sheet has that side of its cards" with scenarios {
     expect run_command("-n 5 -s 5 -o quiz").exit_code == 0
     for index, puzzle in puzzles {
       name = if index < 4 { "quiz/sheet-001" } else { "quiz/sheet-002" }
-      expect read_file("{name}-front.svg")?.count(card.front(puzzle, index + 1, 5).xml()) == 1
-      expect read_file("{name}-back.svg")?.count(card.back(puzzle, index + 1, 5).xml()) == 1
+      expect read_file("{name}-front.svg")?.count(card.front(puzzle, "Card {index + 1}", 5).xml())
+        == 1
+      expect read_file("{name}-back.svg")?.count(card.back(puzzle, "Card {index + 1}", 5).xml())
+        == 1
     }
   })
 }
@@ -164,4 +169,99 @@ test "a folder that's in use is left alone" with scenarios {
 
 test "two runs at once don't mix their decks" with scenarios {
   with_tool(() => check_concurrent("-n 1 -s 1 -m 1 -o quiz", "-n 2 -s 2 -m 1 -o quiz"))
+}
+
+// Runs the command with this text as its plan.
+fn run_plan(text: Str, options: Str) -> CommandResult {
+  write_file("night.txt", text)
+  run_command("--plan night.txt {options}")
+}
+
+test "a night's key has the plan's equations as rounds, in its order" with scenarios {
+  stdout = """
+    Move One Matchstick: the key to deck 7
+
+    Round 1: 5 − 1 + 6 = 48  (move 2 of 29 matches; hard, 6 points)
+      5 + 7 + 6 = 18   upper left of the 4 → upright of the −; middle of the 4 → top of the 1
+
+    Round 2: 6 + 4 = 4  (move 1 of 18 matches; easy, 1 point)
+      0 + 4 = 4   middle of the 6 → its upper right
+      8 − 4 = 4   upright of the + → upper right of the 6
+
+    Round 3: 27 × 2 = 81  (move 1 of 26 matches; easy, 1 point)
+      27 × 3 = 81   lower left of the second 2 → its lower right
+
+    """
+  with_tool(() => {
+    expect run_plan("# Friday\n5 - 1 + 6 = 48\n\n6+4=4\n27x2=81\n", "--seed 7")
+      == CommandResult { stdout }
+  })
+}
+
+test "a night's cards and sheets are marked with their rounds" with scenarios {
+  text = "hard\n6+4=4\neasy 2\nmedium\neasy"
+  puzzles = night.deal(Plan.parse(text), 5)
+  with_tool(() => {
+    stdout = key.write(puzzles, :round, 5)
+    expect run_plan(text, "-s 5 -o quiz") == CommandResult { stdout }
+    expect has_quiz_folder() and read_file("quiz/key.txt") == stdout
+    for index, puzzle in puzzles {
+      label = "Round {index + 1}"
+      faces = [("front", card.front(puzzle, label, 5)), ("back", card.back(puzzle, label, 5))]
+      for (side, face) in faces {
+        expect eye.writing(face.xml())[0] == label
+        expect read_file("quiz/card-00{index + 1}-{side}.svg") == card.svg_file(face)
+        expect read_file("quiz/sheet-00{index / 4 + 1}-{side}.svg")?.count(face.xml()) == 1
+      }
+    }
+  })
+}
+
+fn has_quiz_folder() -> Bool {
+  scenarios.main_host().edit_disk(disk => disk.is_folder("quiz"))
+}
+
+// Expects exit code 2, a message with these words, no key and no folder.
+fn expect_refusal(result: CommandResult, words: Str) {
+  expect result.exit_code == 2 and result.stdout == "" and result.stderr.contains(words)
+  expect not has_quiz_folder()
+}
+
+test "a bad plan is refused in plain words, and nothing is saved" with scenarios {
+  with_tool(() => {
+    for (text, words) in [
+      ("# Friday\n", "the plan has no rounds"),
+      ("easy\nhard 3\n", "line 2: it's neither a grade"),
+      ("120+130=260", "line 1: it's too long"),
+      ("# Friday\neasy 1\n\n2+2=4\nhard 3\n", "line 4: it's already true"),
+      ("7/2=3", "line 1: it breaks the rules for a printed equation"),
+      ("11+1=88\neasy\n", "line 1: two moves can't fix it"),
+      ("5-5=6\n", "line 1: the fewest moves that balance it can make it arguable, as in 5 = 5 = 5"),
+      ("hard 2\n5+6=6\n", "line 2: it has more than four repairs"),
+      ("6+4=4\n6 + 4 = 4\n", "line 2: it has the same front as line 1"),
+      ("24+32=57\nmedium\n24+35=57\n", "line 3: it shares the answer 24 + 33 = 57 with line 1"),
+    ] {
+      expect_refusal(run_plan(text, "-o quiz"), words)
+    }
+
+    expect_refusal(run_plan("easy\n".repeat(51), "-o quiz"), "more than 50 rounds")
+  })
+}
+
+test "a plan that can't be read is refused" with scenarios {
+  with_tool(() => {
+    write_file("latin.txt", concat(["27", [0xd7], "2=81"]))
+    write_file("folder/night.txt", "easy")
+    for name in ["missing.txt", "latin.txt", "folder"] {
+      expect_refusal(run_command("--plan {name} -o quiz"), "the plan can't be read")
+    }
+  })
+}
+
+test "a plan can't be used with a count, moves or a grade" with scenarios {
+  with_tool(() => {
+    for option in ["--count 12", "--count 1", "--moves 1", "--grade easy"] {
+      expect_refusal(run_plan("6+4=4\n", "{option} -o quiz"), "--plan can't be used with")
+    }
+  })
 }

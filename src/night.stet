@@ -27,7 +27,8 @@ pub fn deal(plan: Plan, seed: u64) -> List<Puzzle> {
     }
   }
 
-  own = plan.rounds.filter_map(round => if round is :own(puzzle) { puzzle } else { none })
+  // A dealt round has to avoid the host's later equations too.
+  var taken = plan.rounds.filter_map(round => if round is :own(puzzle) { puzzle } else { none })
   var puzzles = List<Puzzle>()
   for at, round in plan.rounds {
     match round {
@@ -35,12 +36,13 @@ pub fn deal(plan: Plan, seed: u64) -> List<Puzzle> {
       :dealt(grade, moves) => {
         // Each round is a deck of one, so what it passes over is still there for the next.
         var rng = random.stream(seed, at)
-        order = Order { count: 1, seed: rng.next(), moves, grade, avoided: own + puzzles }
+        order = Order { count: 1, seed: rng.next(), moves, grade, avoided: copy taken }
         dealt = deck.deal(order) catch _ {
           fail RanOut { made: plan.rounds[..at].count(earlier => earlier == round) }
         }
 
-        puzzles.push(dealt[0])
+        taken.push(copy dealt[0])
+        puzzles.push(copy dealt[0])
       }
     }
   }
