@@ -1,4 +1,4 @@
-// Saves a deck's cards, sheets and key.
+// Saves a deck's cards, sheets and key, and any sheets for a night's tables.
 import io
 import markup
 import ./card
@@ -6,17 +6,22 @@ import ./deck { Unit }
 import ./key
 import ./puzzle { Puzzle }
 import ./sheet { Side, cards_per_sheet }
+import ./tables { TableCount }
 
 // The folder has to be new or empty, so that an old deck's cards are never lost, or left beside a
 // key that isn't theirs. The key is saved last, so a folder that has one is complete. If two
 // runs race, both begin with the same file, and only one can create it.
-pub fn save_deck(folder: Path, puzzles: [Puzzle], unit: Unit, seed: u64) {
+pub fn save_deck(folder: Path, puzzles: [Puzzle], unit: Unit, seed: u64, table_count: TableCount?) {
   io.make_folders(folder)
   if not io.list_names(folder).is_empty() { fail io.error(folder, :not_empty) }
 
   for first in 0..puzzles.size by cards_per_sheet {
     group = puzzles[first..].first_items(cards_per_sheet)
     for side in Side.all { save_side(folder, group, first, side, unit, seed) }
+  }
+
+  if table_count is some(count) {
+    for index, puzzle in puzzles { save_tables(folder, puzzle, index + 1, count, seed) }
   }
 
   io.save_new("{folder}/key.txt", key.write(puzzles, unit, seed))
@@ -38,4 +43,10 @@ fn save_side(folder: Path, group: [Puzzle], first: Size, side: Side, unit: Unit,
 
   page = first / cards_per_sheet + 1
   io.save_new("{folder}/sheet-{page.zero_pad(3)}-{side.name}.svg", sheet.svg_file(faces, side))
+}
+
+fn save_tables(folder: Path, puzzle: Puzzle, round: Int, count: TableCount, seed: u64) {
+  for index, svg in tables.sheets(puzzle, round, count, seed) {
+    io.save_new("{folder}/round-{round.zero_pad(2)}-tables-{(index + 1).zero_pad(2)}.svg", svg)
+  }
 }

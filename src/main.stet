@@ -9,6 +9,7 @@ import ./night
 import ./plan { Plan, Refusal }
 import ./puzzle { MoveCount, Puzzle }
 import ./repair { Grade }
+import ./tables { TableCount }
 
 // A seed that the program picks is short enough to copy from a card.
 const fresh_seeds = 1_000_000
@@ -19,21 +20,24 @@ type Count = Int where it >= 1
 
 // Makes false matchstick equations that one or two moves put right, and prints their key.
 data Options {
-  count: Count?,      // how many puzzles to make, or else 12
-  moves: MoveCount?,  // only puzzles with this many moves
-  grade: Grade?,      // only puzzles of this grade
-  plan: cli.File?,    // make a quiz night, with a line for each round: easy, hard 2 or 6+4=4
-  seed: u64?,         // the deck's number, which with the same options makes it again
-  out: cli.File?,     // save SVG cards and the key in this new or empty folder
+  count: Count?,        // how many puzzles to make, or else 12
+  moves: MoveCount?,    // only puzzles with this many moves
+  grade: Grade?,        // only puzzles of this grade
+  plan: cli.File?,      // make a quiz night, with a line for each round: easy, hard 2 or 6+4=4
+  tables: TableCount?,  // also save sheets with each round's front for this many tables
+  seed: u64?,           // the deck's number, which with the same options makes it again
+  out: cli.File?,       // save SVG cards and the key in this new or empty folder
 }
   where plan is none or (count is none and moves is none and grade is none),
-    "--plan can't be used with --count, --moves or --grade"
+    "--plan can't be used with --count, --moves or --grade",
+    tables is none or (plan is not none and out is not none), "--tables needs --plan and --out"
 
 Options is cli.Cli {
   count as "-n --count",
   moves as "-m --moves",
   grade as "-g --grade",
   plan as "--plan FILE",
+  tables as "--tables",
   seed as "-s --seed",
   out as "-o --out FOLDER"
 }
@@ -61,7 +65,7 @@ fn main() -> u8 {
 
   unit: Unit = if options.plan is none { :card } else { :round }
   if options.out is some(out) {
-    folder.save_deck(out.path(), puzzles, unit, seed) catch e {
+    folder.save_deck(out.path(), puzzles, unit, seed, options.tables) catch e {
       return io.report(3, "matchsticks: {e}")
     }
   }

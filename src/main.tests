@@ -265,3 +265,85 @@ test "a plan can't be used with a count, moves or a grade" with scenarios {
     }
   })
 }
+
+test "five tables take two sheets a round" with scenarios {
+  stdout = """
+    Move One Matchstick: the key to deck 3
+
+    Round 1: 120 + 30 = 160  (move 1 of 42 matches; easy, 1 point)
+      130 + 30 = 160   lower left of the 2 → its lower right
+
+    Round 2: 9 × 5 = 18  (move 1 of 24 matches; easy, 2 points)
+      3 × 6 = 18   upper left of the 9 → lower left of the 5
+
+    Round 3: 5 + 7 = 2  (move 1 of 17 matches; medium, 4 points)
+      9 − 7 = 2   upright of the + → upper right of the 5
+
+    """
+  with_tool(() => {
+    expect run_plan("120+30=160\r\n9*5=18\r\n5 + 7 = 2", "--seed 3 --tables 5 --out night")
+      == CommandResult { stdout }
+    for index, entry in host.read_key(stdout) {
+      name = "night/round-0{index + 1}-tables"
+      puzzle = Puzzle.check(entry.printed, 1)
+      expect [read_file("{name}-01.svg"), read_file("{name}-02.svg")][..]
+        == tables.sheets(puzzle, index + 1, 5, 3).map(svg => some(svg))
+      expect read_file("{name}-03.svg") is none
+    }
+
+    expect read_file("night/round-04-tables-01.svg") is none
+  })
+}
+
+test "the number of tables doesn't change the night" with scenarios {
+  with_tool(() => {
+    plain = run_plan("hard\neasy", "-s 9 -o plain")
+    expect plain.exit_code == 0 and read_file("plain/round-01-tables-01.svg") is none
+    for count in [1, 6] {
+      expect run_plan("hard\neasy", "-s 9 --tables {count} -o for-{count}") == plain
+      expect pictures_in("for-{count}") == pictures_in("plain")
+    }
+  })
+}
+
+test "tables number 1 to 99, and need a plan and a folder" with scenarios {
+  with_tool(() => {
+    expect_refusal(run_command("--tables 5 -o quiz"), "--tables needs --plan and --out")
+    expect_refusal(run_plan("easy", "--tables 5"), "--tables needs --plan and --out")
+    for count in [0, 100, -1] {
+      expect_refusal(run_plan("easy", "--tables {count} -o quiz"), "--tables")
+    }
+  })
+}
+
+// Reads the tables' sheets for a night of two rounds and five tables.
+fn table_sheets_in(place: Str) -> List<Text?> {
+  ["01-tables-01", "01-tables-02", "02-tables-01", "02-tables-02"].map(name => {
+    read_file("{place}/round-{name}.svg")
+  })
+}
+
+test "whatever fails, a night's folder that has a key has every table's sheets" with scenarios {
+  set_time_limit(120s)
+  with_tool(() => {
+    whole = run_plan("6+4=4\n9*5=18", "-s 1 --tables 5 -o whole")
+    expect table_sheets_in("whole").all(svg => svg is not none)
+
+    attempt = simulate(() => run_command("--plan night.txt -s 1 --tables 5 -o quiz"))
+    saved_key = read_file("quiz/key.txt")
+    if attempt.exit_code == 0 { expect attempt == whole }
+    if attempt.stdout != "" { expect saved_key is not none }
+    if saved_key is not none {
+      expect saved_key == whole.stdout and pictures_in("quiz") == pictures_in("whole")
+      expect table_sheets_in("quiz") == table_sheets_in("whole")
+    }
+  })
+}
+
+test "two nights at once don't mix their sheets" with scenarios {
+  with_tool(() => {
+    write_file("a.txt", "6+4=4")
+    write_file("b.txt", "9*5=18")
+    check_concurrent("--plan a.txt -s 1 --tables 1 -o quiz", "--plan b.txt -s 2 --tables 5 -o quiz")
+  })
+}
