@@ -57,11 +57,38 @@ pub fn arrows(svg: Str) -> List<(List<F64>, List<F64>)> {
   })
 }
 
+// Returns points all along each arrow's shaft, as [x, y].
+pub fn shafts(svg: Str) -> List<List<List<F64>>> {
+  svg.split_text("class=\"shaft\"").list()[1..].map(part => {
+    path = numbers(between(part, " d=\"", "\""))
+    var points = List<List<F64>>()
+    for at in 0..path.size - 2 by 4 {
+      for step in 0..=20 {
+        t = F64(step) / 20.0
+        points.push([curve_at(path[at..], t), curve_at(path[at + 1..], t)])
+      }
+    }
+
+    points
+  })
+}
+
+// Works out one coordinate of a quadratic curve, from every second number.
+fn curve_at(path: [F64], t: F64) -> F64 {
+  (1.0 - t) * (1.0 - t) * path[0] + 2.0 * t * (1.0 - t) * path[2] + t * t * path[4]
+}
+
 // Finds the one copy of a shape that lies under a point.
 pub fn place_under(point: [F64], shape: Str, svg: Str, columns: Size) -> Place {
   lines = svg.lines().filter(line => line.contains("href=\"#{shape}\"") and covers(line, point))
   [place] = places_of(shape, lines.join("\n"), columns) else panic("an arrow is unclear")
   place
+}
+
+// Whether any match or gap lies under a point.
+pub fn is_on_a_stick(point: [F64], svg: Str) -> Bool {
+  svg.lines()
+    .any(line => (line.contains("\"#match") or line.contains("\"#gap")) and covers(line, point))
 }
 
 fn covers(line: Str, point: [F64]) -> Bool {

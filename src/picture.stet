@@ -58,6 +58,8 @@ fn pose_of(place: Place, columns: Size) -> Pose {
   }
 }
 
+fn Pose.direction(self) -> Point { vec2(@angle.to_radians().cos(), @angle.to_radians().sin()) }
+
 fn Pose.transform(self) -> Text {
   "translate({coordinates(@center)}) rotate({@angle.to_fixed(1)})"
 }
@@ -104,10 +106,10 @@ pub fn draw_chart() -> Html {
 // Draws the false equation, with an arrow from each match that moves to the gap that it fills.
 pub fn draw_moves(printed: [Symbol], moves: [Move]) -> Html {
   var marks = List<Html>(), arrows = List<Html>()
-  for index, curve in routes(moves, printed.size) {
+  for index, route in routes(moves, printed.size) {
     marks.push(draw_halo(pose_of(moves[index].source, printed.size), inks[index]))
     marks.push(draw_gap(pose_of(moves[index].target, printed.size), inks[index]))
-    arrows.push(draw_arrow(curve, inks[index]))
+    arrows.push(draw_arrow(route, inks[index]))
   }
 
   "{marks}{draw_row(printed)}{arrows}"
@@ -134,6 +136,9 @@ fn draw_gap(pose: Pose, ink: Str) -> Html {
 // A quadratic Bézier curve.
 data Curve { start: Point, control: Point, end: Point }
 
+// An arrow's path, in which each curve starts where the one before it ends.
+type Route = List<Curve>
+
 fn Curve.at(self, t: F64) -> Point { @start.mix(@control, t).mix(@control.mix(@end, t), t) }
 
 fn Curve.samples(self) -> List<Point> { List.filled_by(21, step => @at(F64(step) / 20.0)) }
@@ -156,17 +161,50 @@ fn crowding(a: Curve, b: Curve) -> F64 {
 }
 
 // Chooses the clearest arrows for one move or two.
-fn routes(moves: [Move], columns: Size) -> List<Curve> {
+fn routes(moves: [Move], columns: Size) -> List<Route> {
+  if turns_a_cross(moves) { return moves.map(move => loop_around(move, columns)) }
+
   firsts = candidates(moves[0], columns)
   if moves.size == 1 {
-    return [firsts.min_by(curve => curve.clumsiness()) else panic("no route")]
+    return [[firsts.min_by(curve => curve.clumsiness()) else panic("no route")]]
   }
 
   seconds = candidates(moves[1], columns)
   pairs = firsts.flat_map(a => seconds.map(b => (a, b)))
   (first, second) = pairs.min_by(((a, b)) => a.clumsiness() + b.clumsiness() + crowding(a, b))
     else panic("no route")
-  [first, second]
+  [[first], [second]]
+}
+
+// Whether the moves turn a + into a ×, or the reverse.
+fn turns_a_cross(moves: [Move]) -> Bool {
+  places = moves.flat_map(move => [move.source, move.target])
+  [Slot.bar, Slot.upright, Slot.rising, Slot.falling].all(slot => {
+    places.has(Place { column: places[0].column, slot })
+  })
+}
+
+// Both crosses lie on one spot, which leaves no room there for arrows. So the upright and the
+// falling diagonal are joined by a loop above the sign, and the other two by a loop below it.
+fn loop_around(move: Move, columns: Size) -> Route {
+  (start, outward) = loop_end(move.source, columns)
+  (end, inward) = loop_end(move.target, columns)
+  far = outward.mix(inward, 0.5)
+  [Curve { start, control: outward, end: far }, Curve { start: far, control: inward, end }]
+}
+
+// Returns the tip of the match that a loop touches, and the control point that leads away from it.
+fn loop_end(place: Place, columns: Size) -> (Point, Point) {
+  (reach, x, y) = match place.slot {
+    :upright => (47.0, 25.0, -140.0)
+    :falling => (47.0, -90.0, -130.0)
+    :bar => (47.0, 100.0, 105.0)
+    :rising => (-47.0, -80.0, 125.0)
+    else => panic("only a cross's sticks have loops")
+  }
+
+  pose = pose_of(place, columns)
+  (pose.center + pose.direction() * reach, pose.center + vec2(x, y))
 }
 
 // Lists the ways to join a move's two places, bowing to either side.
@@ -191,15 +229,21 @@ fn candidates(move: Move, columns: Size) -> List<Curve> {
 fn anchors(place: Place, columns: Size) -> List<Point> {
   pose = pose_of(place, columns)
   if Symbol.eight.slots.has(place.slot) { return [pose.center] }
-  along = vec2(pose.angle.to_radians().cos(), pose.angle.to_radians().sin()) * 38.0
+  along = pose.direction() * 38.0
   [pose.center + along, pose.center - along]
 }
 
-fn draw_arrow(curve: Curve, ink: Str) -> Html {
+fn draw_arrow(route: Route, ink: Str) -> Html {
+  curve = route[route.size - 1]
   heading = (curve.end - curve.control).normalize_or_zero()
   neck = curve.end - heading * 26.0
   barb = heading.perpendicular() * 12.0
-  shaft = "M {coordinates(curve.start)} Q {coordinates(curve.control)} {coordinates(neck)}"
+  bends = route[..route.size - 1] + [Curve { ..curve, end: neck }]
+  var shaft = "M {coordinates(route[0].start)}"
+  for bend in bends {
+    shaft.add(" Q {coordinates(bend.control)} {coordinates(bend.end)}")
+  }
+
   head = "M {coordinates(curve.end)} L {coordinates(neck + barb)} {coordinates(neck - barb)} Z"
 
   // A dark edge keeps the arrow clear where it crosses a match.
