@@ -31,6 +31,26 @@ pub fn deal(plan: Plan, seed: u64) -> List<Puzzle> {
   var taken = plan.rounds.filter_map(round => if round is :own(puzzle) { puzzle } else { none })
   var puzzles = List<Puzzle>()
   for at, round in plan.rounds {
+    invariant puzzles.size == at
+    invariant every done in 0..at {
+      is_as_asked(puzzles[done], plan.rounds[done]) and puzzles[done].repairs.size <= 4
+    }
+
+    invariant every done in 0..at { taken.has(puzzles[done]) }
+    invariant every each_round in plan.rounds {
+      if each_round is :own(own) { taken.has(own) }
+    }
+
+    invariant every later in 0..at {
+      every earlier in 0..later { are_independent(puzzles[earlier], puzzles[later]) }
+    }
+
+    invariant every later in at..plan.rounds.size {
+      every earlier in 0..at {
+        if plan.rounds[later] is :own(own) { are_independent(puzzles[earlier], own) }
+      }
+    }
+
     match round {
       :own(puzzle) => puzzles.push(puzzle)
       :dealt(grade, moves) => {

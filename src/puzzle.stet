@@ -62,14 +62,12 @@ pub fn Puzzle.check(printed: [Symbol], moves: MoveCount) -> Puzzle {
     }
   }
 
-  claim if fails Rejection.no_repair {
-    every row: Row {
-      if is_moves_away(printed, row, moves) { not could_be_allowed(row) }
-    }
-  }
-
+  claim if fails Rejection.fewer_moves { is_false(printed) }
+  claim if fails Rejection.no_repair { is_out_of_reach(printed, moves) }
   claim if fails Rejection.arguable_repair(row) {
-    is_moves_away(printed, row, moves) and judge(row) == :arguable
+    is_moves_away(printed, row, moves)
+      and judge(row) == :arguable
+      and is_out_of_reach(printed, moves - 1)
   }
 
   if judge(printed) != :wrong { fail Rejection.not_false }
@@ -101,6 +99,12 @@ pub fn Puzzle.with_fewest_moves(printed: [Symbol]) -> Puzzle {
     judge(row) == :arguable and any moves in 1..=2 {
       is_moves_away(printed, row, moves) and is_out_of_reach(printed, moves - 1)
     }
+  }
+
+  prove every row: Row {
+    if is_moves_away(printed, row, 0) { row == printed }
+  } by {
+    search.no_move_changes_nothing(printed, row)
   }
 
   Puzzle.check(printed, 1) catch :no_repair { Puzzle.check(printed, 2) }

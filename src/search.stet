@@ -46,6 +46,28 @@ proof fn shared_sticks_agree(a: Symbol, b: Symbol) {
   claim a.slots.size - a.sticks_not_in(b) == b.slots.size - b.sticks_not_in(a)
 }
 
+pub proof fn no_move_changes_nothing(start: [Symbol], end: [Symbol]) {
+  claim if is_moves_away(start, end, 0) { start == end }
+
+  if not is_moves_away(start, end, 0) { return }
+  unmoved_sticks_agree(start, end)
+  same_sticks_same_row(start, end)
+}
+
+proof fn same_sticks_same_row(a: [Symbol], b: [Symbol]) {
+  require a.size == b.size and sticks_lifted(a, b) == 0 and sticks_lifted(b, a) == 0
+  claim a == b
+
+  if a.is_empty() { return }
+  last = a.size - 1
+  same_sticks_same_row(a[..last], b[..last])
+  same_sticks_same_symbol(a[last], b[last])
+}
+
+proof fn same_sticks_same_symbol(a: Symbol, b: Symbol) {
+  claim if a.sticks_not_in(b) == 0 and b.sticks_not_in(a) == 0 { a == b }
+}
+
 // Returns all the rows that are exactly this many moves away, whether or not they're equations.
 pub fn rearrangements(start: [Symbol], moves: Size) -> List<Row> {
   claim every end: Row { result.has(end) == is_moves_away(start, end, moves) }
