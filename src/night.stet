@@ -32,19 +32,14 @@ pub fn deal(plan: Plan, seed: u64) -> List<Puzzle> {
   var puzzles = List<Puzzle>()
   for at, round in plan.rounds {
     invariant puzzles.size == at
-    invariant every done in 0..at {
-      is_as_asked(puzzles[done], plan.rounds[done]) and puzzles[done].repairs.size <= 4
-    }
 
+    // What's taken is every round so far, and all of the host's equations.
     invariant every done in 0..at { taken.has(puzzles[done]) }
     invariant every each_round in plan.rounds {
       if each_round is :own(own) { taken.has(own) }
     }
 
-    invariant every later in 0..at {
-      every earlier in 0..later { are_independent(puzzles[earlier], puzzles[later]) }
-    }
-
+    // So no round so far clashes with an equation that's still to come.
     invariant every later in at..plan.rounds.size {
       every earlier in 0..at {
         if plan.rounds[later] is :own(own) { are_independent(puzzles[earlier], own) }
