@@ -24,3 +24,8 @@ for side in front back; do
   expect_page "sheet-001-$side.svg" 297x210
   expect_page "card-001-$side.svg" 148x105
 done
+
+rm -r quiz
+echo '6+4=4' > night.txt
+"$PROGRAM" --plan night.txt --tables 4 --out quiz > key
+expect_page round-01-tables-01.svg 297x210
