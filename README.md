@@ -20,7 +20,33 @@ The same seed and options make the same deck. The `--out` folder has to be new o
 - `sheet-001-front.svg`, `sheet-001-back.svg` and so on, with four cards on landscape A4. Each asks a browser for that paper, with no margin. Print them at full size, on both sides, flipping on the short edge.
 - `key.txt`.
 
-The exit code is 1 if the puzzles run out, which takes thousands, 2 for a wrong option, and 3 if the deck can't be written. A closed pipe ends it quietly with 141.
+The exit code is 1 if the puzzles run out, which takes thousands, 2 for a wrong option or a plan that's refused, and 3 if the deck can't be written. A closed pipe ends it quietly with 141.
+
+## A quiz night
+    tmp/main --plan night.txt --tables 5 --out night
+
+`--plan` takes the place of `--count`, `--moves` and `--grade`. Its file has a line for each of 1 to 50 rounds, in playing order:
+
+    # Blank lines, and lines like this one, are skipped.
+    easy
+    6+4=4
+    hard 2
+
+- `easy`, `medium` or `hard` deals a puzzle of that grade. A space and `1` or `2` after it sets the number of moves.
+- Anything else is your own equation, of ten symbols at most. Spaces are ignored, `-` means `−`, and `x` or `*` means `×`. It's checked and graded like a dealt puzzle, and states the fewest moves that fix it.
+
+No two rounds share a front or an answer. The same seed and plan make the same night, whatever the number of tables. The key, cards and sheets have their usual names, but are in the plan's order and marked "Round 1" and so on.
+
+`--tables`, from 1 to 99, needs `--plan` and `--out`. It also saves `round-01-tables-01.svg`, `round-01-tables-02.svg` and so on, which are A4 sheets of four fronts, to print on one side. Each round starts a new sheet, and has a card for each table, marked like "Round 2, table 5".
+
+A plan is refused, and no key is printed and nothing is saved, if it can't be read, has no rounds or too many, or has a bad line. The message names the first bad line, and says which of these is wrong with it:
+
+- It's neither kind of round, or it's too long.
+- It's already true, or breaks the rules for a printed equation (see NOTES.md).
+- Two moves can't fix it.
+- The fewest moves that make it true or arguable can make it arguable.
+- It has more than four repairs.
+- It shares a front or an answer with an earlier equation.
 
 ## The game
 Digits have seven stick positions, as on a calculator. Signs have five, which make `+ − × / =`. A move takes one stick to an empty position. Every symbol keeps its place, none may be added, digits stay digits and signs stay signs. `×` and `/` come before `+` and `−`. Each front gives these rules, with a chart of the one shape that each symbol has.
@@ -30,7 +56,7 @@ A repair scores a point for each move, one more for each stick that travels to a
 ## What's proved and what's tested
 "True" and "false" here mean what src/truth.stet says: there's one equals sign and no leading zero, every step gives a whole number, and the two sides are equal, or differ. The program's arithmetic is proved to agree with that.
 
-For every puzzle, under the rules above, it's proved that:
+For every puzzle, whether it's dealt or your own, under the rules above, it's proved that:
 
 - The equation is false, and has at least one answer.
 - Each answer is true, has the same number of sticks, and takes exactly the stated number of moves.
@@ -44,15 +70,19 @@ For every puzzle, under the rules above, it's proved that:
 It's also proved that:
 
 - The check of a would-be puzzle refuses it only if it isn't false, fewer moves make it true or arguable, it has no repair, or a repair is arguable (see NOTES.md).
-- A deck has as many puzzles as were ordered, of the right moves and grade, with the easiest first. No two have the same equation, and none has more than four repairs.
+- That check gives your own equation the fewest moves that fix it. It says that two moves can't fix it, or shows an arguable equation that the fewest moves make, only if that's so.
+- Without a plan, a deck has as many puzzles as were ordered, of the right moves and grade, with the easiest first. No two have the same equation, and none has more than four repairs.
+- A night has a puzzle for each round that was read from its plan, in order. Each is that round's own equation, or has the grade and moves that it asked for. None has more than four repairs, and no two share a front or an answer.
 
 The proofs stop at the list of puzzles, and don't rule out a crash or a run that never ends. The rest is only tested:
 
 - **Which equations are arguable.** A separately written referee has to agree with the program on every short row that's tried, and on spoiled equations.
 - **The symbols' shapes,** which are compared with a drawing made by hand.
 - **The exact points,** and where one grade ends and the next begins.
-- **That a deck can be filled,** and that the command passes on its options.
+- **That a deck or a night can be filled,** that its seed makes it again, and that the command passes on its options.
+- **Reading a plan:** what each line means, which line is refused and in what words. The referee has to agree on generated equations.
+- **The tables' sheets.** For every number of tables, tests read back each card's sticks and label, and look for any mark of an answer.
 - **The key's text.** Tests read it back, make each move with loose sticks and score it afresh. For a few cards, they also try every move and ask the referee whether an answer is missing.
 - **That a front's rules are the ones that the proofs use.** A simulated player reads a front, and tries new symbols and the other usual shapes of 6, 7 and 9 unless it rules them out. They have to find just the card's answers.
-- **The cards and sheets.** Tests read the sticks back from the SVG's coordinates, follow each arrow to its answer, and check that no picture covers another. A front has to have just its usual words, and no mark of a move. If Chromium is installed, it has to print each kind of file on one page of the right size. No test looks at the pixels.
-- **Saving.** With simulated crashes and disk faults, a folder that has a key has to have the whole deck.
+- **The cards and sheets.** Tests read the sticks back from the SVG's coordinates, follow each arrow to its answer, and check that no picture covers another. Where `+` and `×` become each other, they measure that the two arrows keep apart and cross no stick. A front has to have just its usual words, and no mark of a move. If Chromium is installed, it has to print each kind of file on one page of the right size. No test looks at the pixels.
+- **Saving.** With simulated crashes and disk faults, a folder that has a key has to have the whole deck, and any tables' sheets.
