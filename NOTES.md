@@ -1,7 +1,7 @@
 # Notes
 
 ## Open questions
-- **Is `3 + 5 = 8` the same answer as `5 + 3 = 8`?** We take it that two rounds only share an answer if it has the same symbols in the same order. So one night may have both.
+- **With `--plus-minus`, what about your own equation that has no `×` or `/`, but can be repaired with one?** `5 + 7 − 1 = 4` can become `5 − 7 / 7 = 4`. The key can't show that repair (rule 10) or leave it out (rule 4), so we refuse the line, and show the repair in the message.
 
 ## Rules that must always hold
 1. The equation on the front of a card is false.
@@ -13,6 +13,8 @@
 7. No round of a night gives another away: no two share a front or an answer.
 8. Every round is what its line of the plan asked for, and the host's own equations have every guarantee that a dealt puzzle has.
 9. Every table gets each round's puzzle exactly once, with no answer on it.
+10. With `--plus-minus`, no equation on a card, on a sheet or in the key has `×` or `/`.
+11. Without `--plus-minus`, a seed and options make just what they did before that option was added.
 
 ## Other rules
 - Every symbol keeps its place, a digit stays a digit and a sign stays a sign. So nobody may add or remove a symbol, read `+` less its bar as `1`, make `≠` or turn the card over.
@@ -23,6 +25,9 @@
 - A printed equation and its answers have one equals sign and no leading zero, and no step of them is negative or a fraction. A repair may move the equals sign.
 - Dealt puzzles start from `a ? b = c` with numbers up to 99, or from three single digits and a result up to 99.
 - A puzzle with more than four repairs is discarded, so that a back can show them all.
+- With `--plus-minus`, a player may still make `×` and `/`, since the small print is the same. So a puzzle that has such a repair is discarded whole, and one that fewer moves fix in that way still is too.
+- With `--plus-minus`, an equation in a plan that has `×` or `/` is refused for that, whatever else is wrong with it. `÷` and a capital `X` aren't read as signs, so a line with one is still neither kind of round.
+- Two rounds only share an answer if it has the same symbols in the same order. So one night may have both `3 + 5 = 8` and `5 + 3 = 8`.
 - Without a plan, no two cards in a deck have the same front, and the easiest come first. Two may share an answer.
 - Each starting equation is tried once for a deck, or once for each dealt round of a plan. If they run out before the deck is full, the command says how many puzzles it found, and prints and saves no deck.
 - A plan is UTF-8, and may begin with a byte-order mark. Spaces and tabs at either end of a line don't count, even before a `#`. Grades and `x` are in lower case.
