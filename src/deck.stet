@@ -15,6 +15,7 @@ pub data Order {
   seed: u64,
   moves: MoveCount? = none,
   grade: Grade? = none,
+  plus_minus: Bool = false,    // No front and no answer has × or /.
   avoided: List<Puzzle> = [],  // Nothing that's dealt shares a front or an answer with these.
 }
 
@@ -33,6 +34,7 @@ fn Order.accepts(self, puzzle: Puzzle) -> Bool {
   (@moves is none or @moves == puzzle.moves)
     and (@grade is none or @grade == puzzle.effort().grade())
     and puzzle.repairs.size <= most_repairs
+    and (not @plus_minus or puzzle.row_with_times_or_divide() is none)
     and not @avoided.any(other => other.gives_away(puzzle))
 }
 
@@ -58,7 +60,7 @@ pub fn deal(order: Order) -> List<Puzzle> {
     }
   }
 
-  var rng = random.new(order.seed), families = sums.families()
+  var rng = random.new(order.seed), families = sums.families(order.plus_minus)
   var puzzles = List<Puzzle>(), tried = Set<(Row, MoveCount)>()
   while puzzles.size < order.count {
     invariant puzzles.size <= max(order.count, 0) and puzzles.all_distinct(puzzle => puzzle.printed)

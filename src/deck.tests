@@ -44,3 +44,22 @@ test "a deck shares no front and no answer with the puzzles that it avoids" {
   expect not Set.of(helpers.fronts_and_answers(avoided))
     .has_any(Set.of(helpers.fronts_and_answers(fresh)))
 }
+
+test "a deck of plus and minus has no other operator, and is still what was ordered" {
+  (moves, grade) = (each(1..=2), each(Grade.all))
+  puzzles = deal(Order { count: 50, seed: 1, moves, grade, plus_minus: true })
+  expect helpers.signs_in(helpers.fronts_and_answers(puzzles)) == "+−="
+  expect Set.of(puzzles.map(puzzle => puzzle.printed)).size == 50 and puzzles.size == 50
+  expect puzzles.all(puzzle => puzzle.moves == moves and puzzle.effort().grade() == grade)
+}
+
+test "a deck of plus and minus passes over a puzzle that × or / can repair" {
+  order = Order { count: 1, seed: 1, plus_minus: true }
+  expect order.accepts(Puzzle.check(helpers.row("6+4=4"), 1))
+
+  // The first can become 5 − 7 / 7 = 4, and the second only has × on its front.
+  for text in ["5+7−1=4", "7×7=14"] {
+    puzzle = Puzzle.with_fewest_moves(helpers.row(text))
+    expect not order.accepts(puzzle) and Order { ..order, plus_minus: false }.accepts(puzzle)
+  }
+}

@@ -12,3 +12,9 @@ pub fn fronts_and_answers(puzzles: [Puzzle]) -> List<Row> {
   puzzles.map(puzzle => puzzle.printed)
     + puzzles.flat_map(puzzle => puzzle.repairs.map(repair => repair.answer))
 }
+
+// Lists the signs that these rows use, in a fixed order.
+pub fn signs_in(rows: [Row]) -> Text {
+  glyphs = rows.flat_map(each_row => each_row.map(symbol => symbol.glyph))
+  ["+", "−", "×", "/", "="].filter(sign => glyphs.has(sign)).join("")
+}

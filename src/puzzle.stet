@@ -3,7 +3,7 @@
 import ./arithmetic { judge }
 import ./repair { Effort, Repair }
 import ./search { is_moves_away, rearrangements }
-import ./symbols { Row, Symbol }
+import ./symbols { Row, Symbol, has_times_or_divide }
 import ./truth { is_false, is_true }
 
 pub type MoveCount = Int where 1 <= it <= 2
@@ -125,6 +125,13 @@ pub fn Puzzle.effort(self) -> Effort {
   claim every repair in @repairs { result.points() <= repair.effort.points() }
 
   @repairs[0].effort
+}
+
+// Finds an equation that has × or /, on either side of the card.
+pub fn Puzzle.row_with_times_or_divide(self) -> Row? {
+  if has_times_or_divide(@printed) { return @printed }
+  found = try @repairs.first_where(repair => has_times_or_divide(repair.answer))
+  found.answer
 }
 
 // Whether two puzzles share neither a front nor an answer.

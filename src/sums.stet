@@ -8,10 +8,11 @@ const operators: [Symbol] = [:plus, :minus, :times, :divide]
 
 // Returns the equations in groups of one kind each. A deck picks a group first, since otherwise
 // the thousands of long sums would crowd out the times table.
-pub fn families() -> List<List<Row>> {
-  var all = operators.map(sign => two_numbers(sign, 1, 9))
-  all.append(operators.map(sign => two_numbers(sign, 10, 99)))
-  all.append(operators.map(sign => three_digits(sign)))
+pub fn families(plus_minus: Bool = false) -> List<List<Row>> {
+  signs = operators.filter(sign => not plus_minus or sign is :plus | :minus)
+  var all = signs.map(sign => two_numbers(sign, 1, 9))
+  all.append(signs.map(sign => two_numbers(sign, 10, 99)))
+  all.append(signs.map(sign => three_digits(sign)))
   all
 }
 
@@ -66,4 +67,9 @@ test "every starting equation is true, and appears once" {
   expect Set.of(all).size == all.size
   expect all.map(sum => sum.size).max() == 8
   expect families().all(family => not family.is_empty())
+}
+
+test "plus and minus keep every starting equation that has no other operator" {
+  expect families(plus_minus: true).flat_map(family => family)
+    == families().flat_map(family => family).filter(sum => not symbols.has_times_or_divide(sum))
 }

@@ -45,6 +45,8 @@ pub fn Symbol.sticks_not_in(self, other: Symbol) -> Int {
   @slots.count(slot => not other.slots.has(slot))
 }
 
+pub fn has_times_or_divide(row: [Symbol]) -> Bool { row.any(symbol => symbol is :times | :divide) }
+
 pub fn stick_count(row: [Symbol]) -> Int { row.sum(symbol => symbol.slots.size) }
 
 // Writes a row as people do, such as "12 − 5 = 7".
