@@ -51,7 +51,15 @@ pub fn deal(plan: Plan, seed: u64) -> List<Puzzle> {
       :dealt(grade, moves) => {
         // Each round is a deck of one, so what it passes over is still there for the next.
         var rng = random.stream(seed, at)
-        order = Order { count: 1, seed: rng.next(), moves, grade, avoided: copy taken }
+        order = Order {
+          count: 1,
+          seed: rng.next(),
+          moves,
+          grade,
+          plus_minus: plan.plus_minus,
+          avoided: copy taken,
+        }
+
         dealt = deck.deal(order) catch _ {
           fail RanOut { made: plan.rounds[..at].count(earlier => earlier == round) }
         }

@@ -1,4 +1,4 @@
-import ./helpers { fronts_and_answers, row }
+import ./helpers { fronts_and_answers, row, signs_in }
 import ./repair { Grade }
 import ./search
 import ./symbols { spell }
@@ -26,6 +26,15 @@ test "fifty rounds of any one kind can be dealt, and share no front or answer" {
   puzzles = night("{grade.name} {moves}\n".repeat(50), 1)
   expect puzzles.size == 50 and shares_nothing(puzzles)
   expect puzzles.all(puzzle => puzzle.effort().grade() == grade and puzzle.moves == moves)
+}
+
+test "fifty rounds of any one kind can be dealt with only plus and minus" {
+  set_time_limit(120s)
+  (grade, moves) = (each(Grade.all), each(1..=2))
+  puzzles = deal(Plan.parse("{grade.name} {moves}\n".repeat(50), plus_minus: true), 1)
+  expect puzzles.size == 50 and shares_nothing(puzzles)
+  expect puzzles.all(puzzle => puzzle.effort().grade() == grade and puzzle.moves == moves)
+  expect signs_in(fronts_and_answers(puzzles)) == "+−="
 }
 
 test "a grade alone gives rounds of one move and of two" {

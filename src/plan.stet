@@ -3,7 +3,7 @@ import ./arithmetic { judge }
 import ./deck { most_repairs }
 import ./puzzle { MoveCount, Puzzle, are_independent }
 import ./repair { Grade }
-import ./symbols { Row, Symbol, spell }
+import ./symbols { Row, Symbol, has_times_or_divide, spell }
 
 const most_rounds = 50
 const most_symbols = 10
@@ -11,7 +11,8 @@ const most_symbols = 10
 // A puzzle for the program to deal, or one that the host wrote. With no `moves`, any will do.
 pub type Round = dealt(grade: Grade, moves: MoveCount?) | own(Puzzle)
 
-pub type Plan { pub readonly rounds: List<Round> }
+// With `plus_minus`, no round may have × or /, on its front or in an answer.
+pub type Plan { pub readonly rounds: List<Round>, pub readonly plus_minus: Bool }
   claim 1 <= @rounds.size <= 50
   claim every round in @rounds { fits_a_card(round) }
   claim every later in 0..@rounds.size {
@@ -32,22 +33,24 @@ pub type Refusal = no_rounds | too_many_rounds | bad_line(line: Int, fault: Faul
 
 pub type Fault =
   | not_a_round
+  | ruled_out
   | too_long
   | already_true
   | not_plain
   | no_repair
   | arguable(Row)
   | too_many_repairs(Size)
+  | ruled_out_repair(Row)
   | same_front(line: Int)
   | same_answer(line: Int, answer: Row)
 
-pub fn Plan.parse(text: Str) -> Plan {
+pub fn Plan.parse(text: Str, plus_minus: Bool = false) -> Plan {
   var rounds = List<Round>(), line_numbers = List<Int>()
   for index, written in text.lines() {
     line = written.trim()
     if line.is_empty() or line.starts_with("#") { continue }
 
-    round = parse_round(line) catch fault { fail Refusal.bad_line(index + 1, fault) }
+    round = parse_round(line, plus_minus) catch fault { fail Refusal.bad_line(index + 1, fault) }
     if rounds.size == most_rounds { fail Refusal.too_many_rounds }
     for at, earlier in rounds {
       if clash(earlier, line_numbers[at], round) is some(fault) {
@@ -60,12 +63,12 @@ pub fn Plan.parse(text: Str) -> Plan {
   }
 
   if rounds.is_empty() { fail Refusal.no_rounds }
-  Plan { rounds }
+  Plan { rounds, plus_minus }
 }
 
-fn parse_round(line: Str) -> Round {
+fn parse_round(line: Str, plus_minus: Bool) -> Round {
   (word, rest) = line.cut(' ')
-  grade = Grade.from_name(word) else return :own(check_equation(parse_equation(line)))
+  grade = Grade.from_name(word) else return :own(check_equation(parse_equation(line), plus_minus))
   moves = rest else return :dealt(grade, none)
   match moves {
     "1" => :dealt(grade, 1)
@@ -91,10 +94,11 @@ fn symbol_typed_as(char: Char) -> Symbol? {
   }
 }
 
-// The length comes first, since it's what keeps the arithmetic in range and the search short.
-fn check_equation(printed: [Symbol]) -> Puzzle {
+// The length is checked early, since it's what keeps the arithmetic in range and the search short.
+fn check_equation(printed: [Symbol], plus_minus: Bool) -> Puzzle {
   claim if succeeds { result.printed == printed }
 
+  if plus_minus and has_times_or_divide(printed) { fail Fault.ruled_out }
   if printed.size > most_symbols { fail Fault.too_long }
   checked = Puzzle.with_fewest_moves(printed) catch rejection {
     fail match rejection {
@@ -106,6 +110,12 @@ fn check_equation(printed: [Symbol]) -> Puzzle {
   }
 
   if checked.repairs.size > most_repairs { fail Fault.too_many_repairs(checked.repairs.size) }
+
+  // The key has to list every repair, so one that it can't show rules out the whole puzzle.
+  if plus_minus and checked.row_with_times_or_divide() is some(answer) {
+    fail Fault.ruled_out_repair(answer)
+  }
+
   checked
 }
 
@@ -129,6 +139,7 @@ pub fn Refusal.message(self) -> Text {
 fn Fault.message(self) -> Text {
   match self {
     :not_a_round => "it's neither a grade, such as \"hard\" or \"hard 2\", nor an equation"
+    :ruled_out => "it has × or /, so --plus-minus rules it out"
     :too_long => "it's too long, with more than {most_symbols} symbols"
     :already_true => "it's already true"
     :not_plain => "it breaks the rules for a printed equation: one equals sign, a number on each "
@@ -136,6 +147,7 @@ fn Fault.message(self) -> Text {
     :no_repair => "two moves can't fix it"
     :arguable(row) => "the fewest moves that balance it can make it arguable, as in {spell(row)}"
     :too_many_repairs(count) => "it has more than four repairs ({count})"
+    :ruled_out_repair(row) => "it has the repair {spell(row)}, so --plus-minus rules it out"
     :same_front(line) => "it has the same front as line {line}"
     :same_answer(line, answer) => "it shares the answer {spell(answer)} with line {line}"
   }

@@ -4,13 +4,13 @@ import ./search
 
 fn own(text: Str, moves: MoveCount) -> Round { :own(Puzzle.check(row(text), moves)) }
 
-fn refusal(text: Str) -> Refusal? {
-  _ = Plan.parse(text) catch refused { return refused }
+fn refusal(text: Str, plus_minus: Bool = false) -> Refusal? {
+  _ = Plan.parse(text, plus_minus) catch refused { return refused }
   none
 }
 
-fn fault(line: Str) -> Fault? {
-  :bad_line(1, found) = try refusal(line) else panic("the wrong line was named")
+fn fault(line: Str, plus_minus: Bool = false) -> Fault? {
+  :bad_line(1, found) = try refusal(line, plus_minus) else panic("the wrong line was named")
   found
 }
 
@@ -82,6 +82,28 @@ test "the first bad line is named, counting those that are skipped" {
   expect refusal("easy\nhard 3\n{"easy\n".repeat(60)}") == :bad_line(2, :not_a_round)
 }
 
+test "plus and minus rule out × and /, however they're typed and whatever else is wrong" {
+  typed = ["27x2=81", "27*2=81", "27×2=81", "8/2=5", "81 = 2 7 x 2", "7x7=14"]
+  for line in typed[..] + ["2x2=4", "7/2=3", "120x130=260", "1/0=1", "x"] {
+    expect fault(line, plus_minus: true) == :ruled_out
+  }
+
+  expect fault(each("8÷2=3", "27X2=81", "six"), plus_minus: true) == :not_a_round
+}
+
+test "plus and minus rule out an equation that × or / can repair" {
+  expect fault("5+7-1=4") is none
+  expect fault("5+7-1=4", plus_minus: true) == :ruled_out_repair(row("5−7/7=4"))
+}
+
+test "plus and minus leave other lines alone, and the first bad one is still named" {
+  text = "# 6 x 7 / 2\nhard 2\n6+4=4\n5-1+6=48"
+  expect Plan.parse(text, plus_minus: true).rounds == Plan.parse(text).rounds
+  expect refusal("9*5=18\n2+2=4", plus_minus: true) == :bad_line(1, :ruled_out)
+  expect refusal("2+2=4\n9*5=18", plus_minus: true) == :bad_line(1, :already_true)
+  expect refusal("\n5+7-1=4\n9*5=18", plus_minus: true) is some(:bad_line(2, :ruled_out_repair(_)))
+}
+
 type Number = Int where 0 <= it <= 999
 type Sign = Int where 0 <= it <= 4
 
@@ -96,11 +118,14 @@ test "an equation is taken or refused as the referee would have it" (
     "{numbers[0] % 10}={numbers[1] % 10}{first}{numbers[2] % 10}{second}{numbers[0] / 100}"
   }
 
-  expect faults_allowed(row(line)).has(fault(line))
+  for plus_minus in [false, true] {
+    expect faults_allowed(row(line), plus_minus).has(fault(line, plus_minus))
+  }
 }
 
-// Follows the list of refusals in order. There's a choice if several equations are arguable.
-fn faults_allowed(printed: [Symbol]) -> List<Fault?> {
+// Follows the list of refusals in order. There's a choice if several equations could be shown.
+fn faults_allowed(printed: [Symbol], plus_minus: Bool) -> List<Fault?> {
+  if plus_minus and is_for_older_players(printed) { return [:ruled_out] }
   if printed.size > 10 { return [:too_long] }
   if referee.verdict(printed) == :right { return [:already_true] }
   if referee.verdict(printed) != :wrong { return [:not_plain] }
@@ -108,12 +133,20 @@ fn faults_allowed(printed: [Symbol]) -> List<Fault?> {
     rows = search.rearrangements(printed, moves)
     arguable = rows.filter(made => referee.verdict(made) == :arguable)
     if not arguable.is_empty() { return arguable.map(made => some(Fault.arguable(made))) }
-    repairs = rows.count(made => referee.verdict(made) == :right)
-    if repairs > 4 { return [:too_many_repairs(repairs)] }
-    if repairs > 0 { return [none] }
+    repairs = rows.filter(made => referee.verdict(made) == :right)
+    if repairs.size > 4 { return [:too_many_repairs(repairs.size)] }
+    unfit = repairs.filter(made => plus_minus and is_for_older_players(made))
+    if not unfit.is_empty() { return unfit.map(made => some(Fault.ruled_out_repair(made))) }
+    if repairs.size > 0 { return [none] }
   }
 
   [:no_repair]
 }
 
-test "any text is either a plan or refused" (text: Text) { _ = refusal(text)?.message() }
+fn is_for_older_players(made: [Symbol]) -> Bool {
+  not made.all(symbol => "0123456789+−=".contains(symbol.glyph))
+}
+
+test "any text is either a plan or refused" (text: Text) {
+  for plus_minus in [false, true] { _ = refusal(text, plus_minus)?.message() }
+}
