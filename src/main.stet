@@ -23,6 +23,7 @@ data Options {
   count: Count?,        // how many puzzles to make, or else 12
   moves: MoveCount?,    // only puzzles with this many moves
   grade: Grade?,        // only puzzles of this grade
+  plus_minus: Bool,     // only + and −, with no × or / in any puzzle or answer
   plan: cli.File?,      // make a quiz night, with a line for each round: easy, hard 2 or 6+4=4
   tables: TableCount?,  // also save sheets with each round's front for this many tables
   seed: u64?,           // the deck's number, which with the same options makes it again
@@ -36,6 +37,7 @@ Options is cli.Cli {
   count as "-n --count",
   moves as "-m --moves",
   grade as "-g --grade",
+  plus_minus as "--plus-minus",
   plan as "--plan FILE",
   tables as "--tables",
   seed as "-s --seed",
@@ -44,11 +46,17 @@ Options is cli.Cli {
 
 fn make_puzzles(options: Options, seed: u64) -> List<Puzzle> {
   if options.plan is some(file) {
-    return night.deal(Plan.parse(io.read_text(file.path())), seed)
+    return night.deal(Plan.parse(io.read_text(file.path()), options.plus_minus), seed)
   }
 
   count = options.count else default_count
-  deck.deal(deck.Order { count, seed, moves: options.moves, grade: options.grade })
+  deck.deal(deck.Order {
+    count,
+    seed,
+    moves: options.moves,
+    grade: options.grade,
+    plus_minus: options.plus_minus,
+  })
 }
 
 fn main() -> u8 {

@@ -2,6 +2,7 @@
 import server/scenarios { CommandResult, check_concurrent, read_file, run_command, write_file }
 import ./card
 import ./eye
+import ./helpers
 import ./host
 import ./model
 import ./referee
@@ -345,5 +346,139 @@ test "two nights at once don't mix their sheets" with scenarios {
     write_file("a.txt", "6+4=4")
     write_file("b.txt", "9*5=18")
     check_concurrent("--plan a.txt -s 1 --tables 1 -o quiz", "--plan b.txt -s 2 --tables 5 -o quiz")
+  })
+}
+
+test "--plus-minus goes with a count, moves and a grade, and its seed makes it again"
+    with scenarios {
+  puzzles = deck.deal(deck.Order { count: 9, seed: 5, moves: 1, grade: :hard, plus_minus: true })
+  with_tool(() => {
+    expect run_command("--plus-minus -n 9 -s 5 -m 1 -g hard")
+      == CommandResult { stdout: key.write(puzzles, :card, 5) }
+  })
+}
+
+test "--plus-minus is in the help, and takes no value" with scenarios {
+  with_tool(() => {
+    expect run_command("--help").stdout.contains("--plus-minus")
+    for arguments in ["--plus-minus=yes", "--plus-minus yes"] {
+      expect_refusal(run_command("{arguments} -o quiz"), "matchsticks: ")
+    }
+  })
+}
+
+test "with --plus-minus, the key still has every answer that a player can find" with scenarios {
+  set_time_limit(120s)
+  moves = each(1..=2)
+  with_tool(() => {
+    entries = host.read_key(run_command("--plus-minus -n 4 -s 11 -m {moves}").stdout)
+    expect entries.size == 4
+    for index, entry in entries {
+      host.check_entry(entry, index + 1)
+
+      // This player may make × and /, as the card's small print allows.
+      rows = model.rows_after(entry.printed, moves).keys()
+      found = rows.filter(row => referee.verdict(row) is :right | :arguable)
+      expect Set.of(entry.answers.map(answer => answer.row)) == Set.of(found)
+      expect not helpers.signs_in(found + [entry.printed]).chars.any(sign => sign is '×' | '/')
+    }
+  })
+}
+
+// Looks for a diagonal match, or for × or / in any writing but the small print.
+fn shows_times_or_divide(name: Str) -> Bool {
+  svg = read_file("{name}.svg") else panic("a picture is missing")
+  words = eye.writing(svg).join(" ").replace("Work out × and / before", "")
+  words.contains("×")
+    or words.contains("/")
+    or eye.places_of("match", svg, 10).any(place => place.slot is :rising | :falling)
+}
+
+test "with --plus-minus, no card, sheet or key shows × or /" with scenarios {
+  set_time_limit(120s)
+  options = each("-n 8", "--plan night.txt --tables 1")
+  with_tool(() => {
+    write_file("night.txt", "hard\n6+4=4\neasy 2\nmedium\neasy\nhard 1\nmedium 2\nhard 2")
+    family = run_command("{options} -s 2 -o family --plus-minus")
+    usual = run_command("{options} -s 2 -o usual")
+    expect family.exit_code == 0 and read_file("family/key.txt") == family.stdout
+    expect not family.stdout.contains("×") and not family.stdout.contains("/")
+    expect usual.stdout.contains("×") or usual.stdout.contains("/")
+
+    var kinds = ["card-00#-front", "card-00#-back"].map(name => (name, 8))
+    kinds.extend([("sheet-00#-front", 2), ("sheet-00#-back", 2)])
+    if options.contains("--tables") { kinds.push(("round-0#-tables-01", 8)) }
+    for (pattern, count) in kinds {
+      names = List.filled_by(count, at => pattern.replace("#", "{at + 1}"))
+      expect not names.any(name => shows_times_or_divide("family/{name}"))
+      expect names.any(name => shows_times_or_divide("usual/{name}"))
+    }
+  })
+}
+
+test "--plus-minus leaves the key of a night that keeps to it as it is" with scenarios {
+  stdout = """
+    Move One Matchstick: the key to deck 7
+
+    Round 1: 3 + 9 = 5  (move 1 of 20 matches; easy, 2 points)
+      3 + 3 = 6   upper left of the 9 → lower left of the 5
+
+    Round 2: 6 + 4 = 4  (move 1 of 18 matches; easy, 1 point)
+      0 + 4 = 4   middle of the 6 → its upper right
+      8 − 4 = 4   upright of the + → upper right of the 6
+
+    Round 3: 5 − 1 + 6 = 48  (move 2 of 29 matches; hard, 6 points)
+      5 + 7 + 6 = 18   upper left of the 4 → upright of the −; middle of the 4 → top of the 1
+
+    """
+  with_tool(() => {
+    expect run_plan("# Sunday\n3+9=5\n6+4=4\n5 - 1 + 6 = 48\n", "--plus-minus --seed 7")
+      == CommandResult { stdout }
+  })
+}
+
+test "--plus-minus goes with tables and a folder" with scenarios {
+  stdout = """
+    Move One Matchstick: the key to deck 3
+
+    Round 1: 120 + 30 = 160  (move 1 of 42 matches; easy, 1 point)
+      130 + 30 = 160   lower left of the 2 → its lower right
+
+    Round 2: 7 + 2 − 1 = 4  (move 1 of 19 matches; medium, 4 points)
+      1 + 2 + 1 = 4   top of the 7 → upright of the −
+
+    """
+  with_tool(() => {
+    expect run_plan("120+30=160\n7+2-1=4\n", "--seed 3 --tables 5 --out night --plus-minus")
+      == CommandResult { stdout }
+  })
+}
+
+test "without --plus-minus, a host's equation and its answers may have × and /" with scenarios {
+  stdout = """
+    Move One Matchstick: the key to deck 5
+
+    Round 1: 8 / 2 = 5  (move 2 of 20 matches; medium, 3 points)
+      0 / 2 = 0   middle of the 5 → its upper right; middle of the 8 → lower left of the 5
+      8 − 3 = 5   rising diagonal of the / → its bar; lower left of the 2 → its lower right
+      3 × 2 = 6   upper left of the 8 → falling diagonal of the /; lower left of the 8 → lower left of the 5
+
+    """
+  with_tool(() => {
+    expect run_plan("8/2=5\n", "--seed 5") == CommandResult { stdout }
+  })
+}
+
+test "--plus-minus refuses a host's equation that needs × or /, and says so" with scenarios {
+  with_tool(() => {
+    for (text, words) in [
+      ("# Sunday\neasy\n27x2=81\n", "line 3: it has × or /"),
+      ("6+4=4\n8/2=5\n", "line 2: it has × or /"),
+      ("9*5=18\n2+2=4\n", "line 1: it has × or /"),
+      ("easy\n5+7-1=4\n", "line 2: it has the repair 5 − 7 / 7 = 4"),
+    ] {
+      result = run_plan(text, "--plus-minus -o quiz")
+      expect_refusal(result, "{words}, so --plus-minus rules it out")
+    }
   })
 }
