@@ -43,6 +43,7 @@ spec fn suits(puzzle: Puzzle, order: Order) -> Bool {
   (if order.moves is some(moves) { puzzle.moves == moves } else { true })
     and (if order.grade is some(grade) { puzzle.repairs[0].effort.grade() == grade } else { true })
     and puzzle.repairs.size <= 4
+    and (if order.plus_minus { puzzle.keeps_to_plus_minus() } else { true })
     and every other in order.avoided { are_independent(other, puzzle) }
 }
 

@@ -45,6 +45,10 @@ Options is cli.Cli {
 }
 
 fn make_puzzles(options: Options, seed: u64) -> List<Puzzle> {
+  claim if succeeds and options.plus_minus {
+    every puzzle in result { puzzle.keeps_to_plus_minus() }
+  }
+
   if options.plan is some(file) {
     return night.deal(Plan.parse(io.read_text(file.path()), options.plus_minus), seed)
   }

@@ -20,6 +20,10 @@ pub fn deal(plan: Plan, seed: u64) -> List<Puzzle> {
     }
   }
 
+  claim if succeeds and plan.plus_minus {
+    every puzzle in result { puzzle.keeps_to_plus_minus() }
+  }
+
   // No round gives another away.
   claim if succeeds {
     every later in 0..result.size {

@@ -3,7 +3,9 @@ import ./arithmetic { judge }
 import ./deck { most_repairs }
 import ./puzzle { MoveCount, Puzzle, are_independent }
 import ./repair { Grade }
-import ./symbols { Row, Symbol, has_times_or_divide, spell }
+import ./search { is_moves_away }
+import ./symbols { Row, Symbol, has_times_or_divide, is_plus_minus, spell }
+import ./truth { is_true }
 
 const most_rounds = 50
 const most_symbols = 10
@@ -15,6 +17,9 @@ pub type Round = dealt(grade: Grade, moves: MoveCount?) | own(Puzzle)
 pub type Plan { pub readonly rounds: List<Round>, pub readonly plus_minus: Bool }
   claim 1 <= @rounds.size <= 50
   claim every round in @rounds { fits_a_card(round) }
+  claim every round in @rounds {
+    if @plus_minus and round is :own(puzzle) { puzzle.keeps_to_plus_minus() }
+  }
   claim every later in 0..@rounds.size {
     every earlier in 0..later { can_share_a_night(@rounds[earlier], @rounds[later]) }
   }
@@ -45,6 +50,8 @@ pub type Fault =
   | same_answer(line: Int, answer: Row)
 
 pub fn Plan.parse(text: Str, plus_minus: Bool = false) -> Plan {
+  claim if succeeds { result.plus_minus == plus_minus }
+
   var rounds = List<Round>(), line_numbers = List<Int>()
   for index, written in text.lines() {
     line = written.trim()
@@ -97,6 +104,16 @@ fn symbol_typed_as(char: Char) -> Symbol? {
 // The length is checked early, since it's what keeps the arithmetic in range and the search short.
 fn check_equation(printed: [Symbol], plus_minus: Bool) -> Puzzle {
   claim if succeeds { result.printed == printed }
+  claim if succeeds and plus_minus { result.keeps_to_plus_minus() }
+
+  // An equation is only ruled out on request, and for a reason that's true of it.
+  claim (fails Fault.ruled_out) == (plus_minus and not is_plus_minus(printed))
+  claim if fails Fault.ruled_out_repair(answer) {
+    plus_minus
+      and not is_plus_minus(answer)
+      and is_true(answer)
+      and any moves in 1..=2 { is_moves_away(printed, answer, moves) }
+  }
 
   if plus_minus and has_times_or_divide(printed) { fail Fault.ruled_out }
   if printed.size > most_symbols { fail Fault.too_long }

@@ -3,7 +3,7 @@
 import ./arithmetic { judge }
 import ./repair { Effort, Repair }
 import ./search { is_moves_away, rearrangements }
-import ./symbols { Row, Symbol, has_times_or_divide }
+import ./symbols { Row, Symbol, has_times_or_divide, is_plus_minus }
 import ./truth { is_false, is_true }
 
 pub type MoveCount = Int where 1 <= it <= 2
@@ -127,8 +127,15 @@ pub fn Puzzle.effort(self) -> Effort {
   @repairs[0].effort
 }
 
+// Whether its front and all its answers have only digits, +, − and =.
+pub spec fn Puzzle.keeps_to_plus_minus(self) -> Bool {
+  is_plus_minus(@printed) and every repair in @repairs { is_plus_minus(repair.answer) }
+}
+
 // Finds an equation that has × or /, on either side of the card.
 pub fn Puzzle.row_with_times_or_divide(self) -> Row? {
+  claim (result is none) == @keeps_to_plus_minus()
+
   if has_times_or_divide(@printed) { return @printed }
   found = try @repairs.first_where(repair => has_times_or_divide(repair.answer))
   found.answer

@@ -45,7 +45,16 @@ pub fn Symbol.sticks_not_in(self, other: Symbol) -> Int {
   @slots.count(slot => not other.slots.has(slot))
 }
 
-pub fn has_times_or_divide(row: [Symbol]) -> Bool { row.any(symbol => symbol is :times | :divide) }
+// This lists what's allowed on purpose, so that a slip in `has_times_or_divide` is noticed.
+pub spec fn is_plus_minus(row: [Symbol]) -> Bool {
+  every symbol in row { symbol.is_digit() or symbol is :plus | :minus | :equals }
+}
+
+pub fn has_times_or_divide(row: [Symbol]) -> Bool {
+  claim result == not is_plus_minus(row)
+
+  row.any(symbol => symbol is :times | :divide)
+}
 
 pub fn stick_count(row: [Symbol]) -> Int { row.sum(symbol => symbol.slots.size) }
 
