@@ -5,6 +5,7 @@ Makes false matchstick equations that one or two moves put right, as SVG cards f
     stet build                                 # writes tmp/main
     tmp/main --out quiz                        # saves twelve cards and their key
     tmp/main --count 4 --moves 1 --grade hard  # only prints a key
+    tmp/main --plus-minus --out family         # no × or /, for younger players
     tmp/main --seed 7 --count 1
 
 The last of those prints:
@@ -47,6 +48,12 @@ A plan is refused, and no key is printed and nothing is saved, if it can't be re
 - The fewest moves that make it true or arguable can make it arguable.
 - It has more than four repairs.
 - It shares a front or an answer with an earlier equation.
+- `--plus-minus` rules it out.
+
+## Only plus and minus
+With `--plus-minus`, every equation on a card, on a sheet or in the key has only digits, `+`, `−` and `=`. It goes with every other option. The cards keep their usual small print and chart, which still show `×` and `/`, so they can be mixed with ordinary ones.
+
+In a plan, it applies to every round. Your own equation is a bad line if it has `×` or `/`, however you typed that. It's also a bad line if one of its repairs does, as `5+7-1=4` can become `5 − 7 / 7 = 4`, since the key has to list them all.
 
 ## The game
 Digits have seven stick positions, as on a calculator. Signs have five, which make `+ − × / =`. A move takes one stick to an empty position. Every symbol keeps its place, none may be added, digits stay digits and signs stay signs. `×` and `/` come before `+` and `−`. Each front gives these rules, with a chart of the one shape that each symbol has.
@@ -73,6 +80,8 @@ It's also proved that:
 - That check gives your own equation the fewest moves that fix it. It says that two moves can't fix it, or shows an arguable equation that the fewest moves make, only if that's so.
 - Without a plan, a deck has as many puzzles as were ordered, of the right moves and grade, with the easiest first. No two have the same equation, and none has more than four repairs.
 - A night has a puzzle for each round that was read from its plan, in order. Each is that round's own equation, or has the grade and moves that it asked for. None has more than four repairs, and no two share a front or an answer.
+- With `--plus-minus`, every front and every answer of a deck or a night has only digits, `+`, `−` and `=`.
+- The check of your own equation says that `--plus-minus` rules it out only if that option is on, and the equation has `×` or `/`, or one or two moves make a true equation that does.
 
 The proofs stop at the list of puzzles, and don't rule out a crash or a run that never ends. The rest is only tested:
 
@@ -80,6 +89,8 @@ The proofs stop at the list of puzzles, and don't rule out a crash or a run that
 - **The symbols' shapes,** which are compared with a drawing made by hand.
 - **The exact points,** and where one grade ends and the next begins.
 - **That a deck or a night can be filled,** that its seed makes it again, and that the command passes on its options.
+- **That old decks stay the same.** Without `--plus-minus`, four seeds have to make the keys that they made before it was added.
+- **That no picture shows `×` or `/` with `--plus-minus`,** outside the small print and the chart. Tests look for a diagonal match, and read the writing, on each kind of card and sheet.
 - **Reading a plan:** what each line means, which line is refused and in what words. The referee has to agree on generated equations.
 - **The tables' sheets.** For every number of tables, tests read back each card's sticks and label, and look for any mark of an answer.
 - **The key's text.** Tests read it back, make each move with loose sticks and score it afresh. For a few cards, they also try every move and ask the referee whether an answer is missing.
