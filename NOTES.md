@@ -25,7 +25,7 @@
 - A printed equation and its answers have one equals sign and no leading zero, and no step of them is negative or a fraction. A repair may move the equals sign.
 - Dealt puzzles start from `a ? b = c` with numbers up to 99, or from three single digits and a result up to 99.
 - A puzzle with more than four repairs is discarded, so that a back can show them all.
-- With `--plus-minus`, a player may still make `×` and `/`, since the small print is the same. So a puzzle that has such a repair is discarded whole, and one that fewer moves fix in that way still is too.
+- With `--plus-minus`, a player may still make `×` and `/`, since the small print is the same. So a puzzle that has such a repair is discarded, even if it has other repairs.
 - With `--plus-minus`, an equation in a plan that has `×` or `/` is refused for that, whatever else is wrong with it. `÷` and a capital `X` aren't read as signs, so a line with one is still neither kind of round.
 - Two rounds only share an answer if it has the same symbols in the same order. So one night may have both `3 + 5 = 8` and `5 + 3 = 8`.
 - Without a plan, no two cards in a deck have the same front, and the easiest come first. Two may share an answer.
