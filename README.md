@@ -74,14 +74,23 @@ For every puzzle, whether it's dealt or your own, under the rules above, it's pr
 - More of any of those scores more points, and never lowers the grade.
 - The repairs are in order of points, and the puzzle's points and grade are those of the easiest.
 
-It's also proved that:
+For a deck or a night, it's proved that:
 
-- The check of a would-be puzzle refuses it only if it isn't false, fewer moves make it true or arguable, it has no repair, or a repair is arguable (see NOTES.md).
-- That check gives your own equation the fewest moves that fix it. It says that two moves can't fix it, or shows an arguable equation that the fewest moves make, only if that's so.
-- Without a plan, a deck has as many puzzles as were ordered, of the right moves and grade, with the easiest first. No two have the same equation, and none has more than four repairs.
-- A night has a puzzle for each round that was read from its plan, in order. Each is that round's own equation, or has the grade and moves that it asked for. None has more than four repairs, and no two share a front or an answer.
-- With `--plus-minus`, every front and every answer of a deck or a night has only digits, `+`, `−` and `=`.
-- The check of your own equation says that `--plus-minus` rules it out only if that option is on, and the equation has `×` or `/`, or one or two moves make a true equation that does.
+- No puzzle has more than four repairs.
+- A deck made without a plan has as many puzzles as were ordered, of the right moves and grade, with the easiest first. No two have the same front, though two may share an answer.
+- A night has a puzzle for each round that was read from its plan, in order. Each is that round's own equation, or has the grade and moves that it asked for.
+- No two rounds of a night share a front or an answer. `3 + 5 = 8` and `5 + 3 = 8` count as different answers.
+- With `--plus-minus`, every front and every answer has only digits, `+`, `−` and `=`.
+
+When an equation is turned down for one of these reasons, it's proved that the reason is true:
+
+- It isn't false.
+- It has no repair. For your own equation, that means that neither one move nor two can fix it.
+- Fewer moves than were meant make it true or arguable (see NOTES.md). Your own equation is never refused for this, since it's given the fewest moves that fix it.
+- The fewest moves that make it true or arguable can make it arguable.
+- `--plus-minus` rules out your own equation: the option is on, and there's `×` or `/` in it, or in a true equation that one or two moves make.
+
+An equation can also be turned down for other reasons, such as its length or having more than four repairs. That those refusals are right is only tested.
 
 The proofs stop at the list of puzzles, and don't rule out a crash or a run that never ends. The rest is only tested:
 
@@ -91,7 +100,7 @@ The proofs stop at the list of puzzles, and don't rule out a crash or a run that
 - **That a deck or a night can be filled,** that its seed makes it again, and that the command passes on its options.
 - **That old decks stay the same.** Without `--plus-minus`, four seeds have to make the keys that they made before it was added.
 - **That no picture shows `×` or `/` with `--plus-minus`,** outside the small print and the chart. Tests look for a diagonal match, and read the writing, on each kind of card and sheet.
-- **Reading a plan:** what each line means, which line is refused and in what words. The referee has to agree on generated equations.
+- **Reading a plan:** what each line means, which line is refused, and that the message gives the reason that was found. The referee has to agree on generated equations.
 - **The tables' sheets.** For every number of tables, tests read back each card's sticks and label, and look for any mark of an answer.
 - **The key's text.** Tests read it back, make each move with loose sticks and score it afresh. For a few cards, they also try every move and ask the referee whether an answer is missing.
 - **That a front's rules are the ones that the proofs use.** A simulated player reads a front, and tries new symbols and the other usual shapes of 6, 7 and 9 unless it rules them out. They have to find just the card's answers.
