@@ -482,3 +482,13 @@ test "--plus-minus refuses a host's equation that needs × or /, and says so" wi
     }
   })
 }
+
+test "a number after an equation is refused, and doesn't join it" with scenarios {
+  words = "a number has a space in it, and an equation takes no number of moves"
+  with_tool(() => {
+    expect_refusal(run_plan("# Friday\nhard 1\n2+3=7 1\n", "-o quiz"), "line 3: {words}")
+    expect_refusal(run_plan("1 2 + 3 = 1 6\n", "-o quiz"), "line 1: {words}")
+    expect_refusal(run_plan("6 + 4 = 4\n8/2=5  2\n", "--plus-minus -o quiz"), "line 2: {words}")
+    expect_refusal(run_plan("hard 1 2\n", "-o quiz"), "line 1: it's neither a grade")
+  })
+}
