@@ -150,3 +150,40 @@ fn is_for_older_players(made: [Symbol]) -> Bool {
 test "any text is either a plan or refused" (text: Text) {
   for plus_minus in [false, true] { _ = refusal(text, plus_minus)?.message() }
 }
+
+fn numbers_in(text: Str) -> List<Text> {
+  text.split_in(ascii_set_where(byte => not byte.is_digit()))
+    .filter(part => not part.is_empty())
+    .map(part => "{part}")
+}
+
+test "whatever is typed into an equation, its card has the numbers that were written" {
+  equation = each("2+3=71", "120+30=160")
+  for at in 0..=equation.size {
+    for char in " \t,.'_:#\u{a0}\u{2009}\u{200b}".chars {
+      line = "{equation[..at]}{char}{equation[at..]}"
+      plan = Plan.parse(line) catch _ { continue }
+      [:own(puzzle)] = plan.rounds else panic("the line isn't one equation")
+      expect numbers_in(spell(puzzle.printed)) == numbers_in(line)
+    }
+  }
+}
+
+type Spaces = Int where 0 <= it <= 2
+
+test "spaces between digits are an equation's first fault, and other spaces don't count" (
+  typed: List<(Symbol, Spaces)>,
+  plus_minus: Bool,
+) {
+  spaced = typed.map(((symbol, spaces)) => " ".repeat(spaces) + symbol.glyph).join("")
+  tight = spaced.replace(" ", "")
+  message = refusal(spaced, plus_minus)?.message()
+  if numbers_in(spaced) == numbers_in(tight) {
+    expect message == refusal(tight, plus_minus)?.message()
+  } else {
+    expect message == "line 1: a number has a space in it, and an equation takes no number of moves"
+  }
+
+  // A line that isn't an equation has none of an equation's faults.
+  expect fault(each("{spaced} moves", "hard 1 2{spaced}"), plus_minus) == :not_a_round
+}
