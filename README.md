@@ -34,7 +34,7 @@ The exit code is 1 if the puzzles run out, which takes thousands, 2 for a wrong 
     hard 2
 
 - `easy`, `medium` or `hard` deals a puzzle of that grade. A space and `1` or `2` after it sets the number of moves.
-- Anything else is your own equation, of ten symbols at most. Spaces are ignored, `-` means `−`, and `x` or `*` means `×`. It's checked and graded like a dealt puzzle, and states the fewest moves that fix it.
+- Anything else is your own equation, of ten symbols at most. Spaces beside a sign are ignored, `-` means `−`, and `x` or `*` means `×`. It's checked and graded like a dealt puzzle, and states the fewest moves that fix it, so it takes no number of moves.
 
 No two rounds share a front or an answer. The same seed and plan make the same night, whatever the number of tables. The key, cards and sheets have their usual names, but are in the plan's order and marked "Round 1" and so on.
 
@@ -42,7 +42,9 @@ No two rounds share a front or an answer. The same seed and plan make the same n
 
 A plan is refused, and no key is printed and nothing is saved, if it can't be read, has no rounds or too many, or has a bad line. The message names the first bad line, and says which of these is wrong with it:
 
-- It's neither kind of round, or it's too long.
+- It's neither kind of round.
+- A number has a space in it, as in `2+3=7 1`. This comes before any other fault of an equation.
+- It's too long.
 - It's already true, or breaks the rules for a printed equation (see NOTES.md).
 - Two moves can't fix it.
 - The fewest moves that make it true or arguable can make it arguable.

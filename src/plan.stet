@@ -38,6 +38,7 @@ pub type Refusal = no_rounds | too_many_rounds | bad_line(line: Int, fault: Faul
 
 pub type Fault =
   | not_a_round
+  | space_in_number
   | ruled_out
   | too_long
   | already_true
@@ -84,13 +85,25 @@ fn parse_round(line: Str, plus_minus: Bool) -> Round {
   }
 }
 
+// Every character is read before the spaces are judged, since the line may not be an equation.
 fn parse_equation(line: Str) -> Row {
   var row = Row()
   for char in line.chars {
     if char != ' ' { row.push(symbol_typed_as(char) else fail Fault.not_a_round) }
   }
 
+  if has_space_in_number(line) { fail Fault.space_in_number }
   row
+}
+
+fn has_space_in_number(line: Str) -> Bool {
+  var follows_digit = false
+  for word in line.words() {
+    if follows_digit and word[0].is_digit() { return true }
+    follows_digit = word[word.size - 1].is_digit()
+  }
+
+  false
 }
 
 fn symbol_typed_as(char: Char) -> Symbol? {
@@ -156,6 +169,7 @@ pub fn Refusal.message(self) -> Text {
 fn Fault.message(self) -> Text {
   match self {
     :not_a_round => "it's neither a grade, such as \"hard\" or \"hard 2\", nor an equation"
+    :space_in_number => "a number has a space in it, and an equation takes no number of moves"
     :ruled_out => "it has × or /, so --plus-minus rules it out"
     :too_long => "it's too long, with more than {most_symbols} symbols"
     :already_true => "it's already true"

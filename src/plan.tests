@@ -30,8 +30,8 @@ test "blank lines, comments and what a Windows editor adds are skipped" {
     == [:dealt(:easy, 1), own("6+4=4", 1)]
 }
 
-test "a sign can be typed in any of its ways, and spaces don't count" {
-  expect Plan.parse(each("27x2=81", "27*2=81", "27×2=81", "2 7  x2 =  8 1")).rounds
+test "a sign can be typed in any of its ways, and spaces beside it don't count" {
+  expect Plan.parse(each("27x2=81", "27*2=81", "27×2=81", "27  x2 =  81")).rounds
     == [own("27×2=81", 1)]
   expect Plan.parse(each("9-3=0", "9−3=0")).rounds == [own("9−3=0", 1)]
 }
@@ -49,8 +49,13 @@ test "a line of neither kind is refused" {
   }
 }
 
+test "a number with a space in it is refused" {
+  line = each("2 7  x2 =  8 1", "1 2 0 + 3 0 = 1 6 0", "81 = 2 7 x 2", "1 20+130=260", "1 0+2=12")
+  expect fault(line, plus_minus: each(false, true)) == :space_in_number
+}
+
 test "an equation has at most ten symbols" {
-  expect fault("1 2 0 + 3 0 = 1 6 0") is none
+  expect fault("120  +  30  =  160") is none
   expect fault("120+130=260") == :too_long
   expect fault("{"9".repeat(5000)}=1") == :too_long
 }
@@ -83,7 +88,7 @@ test "the first bad line is named, counting those that are skipped" {
 }
 
 test "plus and minus rule out × and /, however they're typed and whatever else is wrong" {
-  typed = ["27x2=81", "27*2=81", "27×2=81", "8/2=5", "81 = 2 7 x 2", "7x7=14"]
+  typed = ["27x2=81", "27*2=81", "27×2=81", "8/2=5", "81 = 27 x 2", "7x7=14"]
   for line in typed[..] + ["2x2=4", "7/2=3", "120x130=260", "1/0=1", "x"] {
     expect fault(line, plus_minus: true) == :ruled_out
   }
@@ -152,9 +157,8 @@ test "any text is either a plan or refused" (text: Text) {
 }
 
 fn numbers_in(text: Str) -> List<Text> {
-  text.split_in(ascii_set_where(byte => not byte.is_digit()))
-    .filter(part => not part.is_empty())
-    .map(part => "{part}")
+  digits = text.char_list().map(char => if char.is_digit() { "{char}" } else { " " }).join("")
+  digits.words().map(number => "{number}")
 }
 
 test "whatever is typed into an equation, its card has the numbers that were written" {
