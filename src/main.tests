@@ -492,3 +492,26 @@ test "a number after an equation is refused, and doesn't join it" with scenarios
     expect_refusal(run_plan("hard 1 2\n", "-o quiz"), "line 1: it's neither a grade")
   })
 }
+
+test "a lone carriage return ends a line, even a comment" with scenarios {
+  stdout = """
+    Move One Matchstick: the key to deck 4
+
+    Round 1: 6 + 4 = 4  (move 1 of 18 matches; easy, 1 point)
+      0 + 4 = 4   middle of the 6 → its upper right
+      8 − 4 = 4   upright of the + → upper right of the 6
+
+    Round 2: 2 + 3 = 7  (move 1 of 17 matches; easy, 1 point)
+      2 + 5 = 7   upper right of the 3 → its upper left
+
+    Round 3: 120 + 30 = 160  (move 1 of 42 matches; easy, 1 point)
+      130 + 30 = 160   lower left of the 2 → its lower right
+
+    """
+  with_tool(() => {
+    expect run_plan("easy\n# note\rhard\nmedium\n", "--seed 4").stdout.count("\nRound ") == 3
+    expect run_plan("6+4=4\n# note\r2+3=7\r120  +  30 = 160\r\n", "--seed 4")
+      == CommandResult { stdout }
+    expect_refusal(run_plan("# Friday\r6+4=4\r\n\r2+2=4\r", "-o quiz"), "line 4: it's already true")
+  })
+}
