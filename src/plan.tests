@@ -191,3 +191,43 @@ test "spaces between digits are an equation's first fault, and other spaces don'
   // A line that isn't an equation has none of an equation's faults.
   expect fault(each("{spaced} moves", "hard 1 2{spaced}"), plus_minus) == :not_a_round
 }
+
+table Line | text: Str | round: Round? {
+  blank    | ""        | none
+  indented | " "       | none
+  comment  | "# note"  | none
+  easy     | "easy"    | :dealt(:easy, none)
+  hard     | "hard 2"  | :dealt(:hard, 2)
+}
+
+table Ending      | text: Str {
+  line_feed       | "\n"
+  carriage_return | "\r"
+  both            | "\r\n"
+}
+
+type Lines = List<(Line, Ending)> where it.size < 50
+
+test "however its lines end, a plan keeps every round, and its lines are counted alike" (
+  lines: Lines,
+  has_mark: Bool,
+) {
+  var text = if has_mark { "\u{feff}" } else { "" }, rounds = List<Round>(), count = 0
+  for (line, ending) in lines {
+    // A line feed right after a carriage return is part of the same ending.
+    if not (text.ends_with("\r") and line == :blank and ending == :line_feed) { count += 1 }
+    if line.round is some(round) { rounds.push(round) }
+    text.add(line.text + ending.text)
+  }
+
+  last_ending = each("", "\n", "\r", "\r\n")
+  expect Plan.parse("{text}medium{last_ending}").rounds == rounds + [Round.dealt(:medium, none)]
+  expect refusal("{text}hard 3{last_ending}") == :bad_line(count + 1, :not_a_round)
+}
+
+test "nothing else ends a line" {
+  for char in "\u{0}\t\u{b}\u{c}\u{1a}\u{1c}\u{1d}\u{1e}\u{85}\u{2028}\u{2029};".chars {
+    expect fault("easy{char}hard") == :not_a_round
+    expect refusal("# note{char}hard 3\nhard 3") == :bad_line(2, :not_a_round)
+  }
+}
