@@ -36,6 +36,8 @@ The exit code is 1 if the puzzles run out, which takes thousands, 2 for a wrong 
 - `easy`, `medium` or `hard` deals a puzzle of that grade. A space and `1` or `2` after it sets the number of moves.
 - Anything else is your own equation, of ten symbols at most. Spaces beside a sign are ignored, `-` means `−`, and `x` or `*` means `×`. It's checked and graded like a dealt puzzle, and states the fewest moves that fix it, so it takes no number of moves.
 
+A line ends at a line feed, at a carriage return, or at a carriage return and line feed together, which count as one. A plan may mix them, and messages count lines by the same rule. Nothing else ends a line.
+
 No two rounds share a front or an answer. The same seed and plan make the same night, whatever the number of tables. The key, cards and sheets have their usual names, but are in the plan's order and marked "Round 1" and so on.
 
 `--tables`, from 1 to 99, needs `--plan` and `--out`. It also saves `round-01-tables-01.svg`, `round-01-tables-02.svg` and so on, which are A4 sheets of four fronts, to print on one side. Each round starts a new sheet, and has a card for each table, marked like "Round 2, table 5".

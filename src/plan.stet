@@ -54,7 +54,7 @@ pub fn Plan.parse(text: Str, plus_minus: Bool = false) -> Plan {
   claim if succeeds { result.plus_minus == plus_minus }
 
   var rounds = List<Round>(), line_numbers = List<Int>()
-  for index, written in text.lines() {
+  for index, written in with_line_feeds(text).lines() {
     line = written.trim()
     if line.is_empty() or line.starts_with("#") { continue }
 
@@ -73,6 +73,9 @@ pub fn Plan.parse(text: Str, plus_minus: Bool = false) -> Plan {
   if rounds.is_empty() { fail Refusal.no_rounds }
   Plan { rounds, plus_minus }
 }
+
+// Makes each line's ending a line feed, since `lines` doesn't split at a lone carriage return.
+fn with_line_feeds(text: Str) -> Text { text.replace("\r\n", "\n").replace("\r", "\n") }
 
 fn parse_round(line: Str, plus_minus: Bool) -> Round {
   (word, rest) = line.cut(' ')

@@ -30,6 +30,8 @@ test "blank lines, comments and what a Windows editor adds are skipped" {
     == [:dealt(:easy, 1), own("6+4=4", 1)]
 }
 
+expect Plan.parse("6+4=4\r9*5=18").rounds == [own("6+4=4", 1), own("9×5=18", 1)]
+
 test "a sign can be typed in any of its ways, and spaces beside it don't count" {
   expect Plan.parse(each("27x2=81", "27*2=81", "27×2=81", "27  x2 =  81")).rounds
     == [own("27×2=81", 1)]
@@ -44,7 +46,7 @@ test "a plan has 1 to 50 rounds" {
 
 test "a line of neither kind is refused" {
   grades = ["hard 3", "hard 0", "hard 01", "hard +1", "hard1", "hard 1 2", "Hard", "tricky"]
-  for line in grades[..] + ["easy 6+4=4", "6+4=4 # a classic", "8÷2=3", "6+4=٤", "6+4=4\r9*5=18"] {
+  for line in grades[..] + ["easy 6+4=4", "6+4=4 # a classic", "8÷2=3", "6+4=٤"] {
     expect fault(line) == :not_a_round
   }
 }
