@@ -515,3 +515,26 @@ test "a lone carriage return ends a line, even a comment" with scenarios {
     expect_refusal(run_plan("# Friday\r6+4=4\r\n\r2+2=4\r", "-o quiz"), "line 4: it's already true")
   })
 }
+
+test "÷ and a capital X are read as / and ×, which --plus-minus rules out" with scenarios {
+  stdout = """
+    Move One Matchstick: the key to deck 5
+
+    Round 1: 8 / 2 = 5  (move 2 of 20 matches; medium, 3 points)
+      0 / 2 = 0   middle of the 5 → its upper right; middle of the 8 → lower left of the 5
+      8 − 3 = 5   rising diagonal of the / → its bar; lower left of the 2 → its lower right
+      3 × 2 = 6   upper left of the 8 → falling diagonal of the /; lower left of the 8 → lower left of the 5
+
+    Round 2: 27 × 2 = 81  (move 1 of 26 matches; easy, 1 point)
+      27 × 3 = 81   lower left of the second 2 → its lower right
+
+    """
+  with_tool(() => {
+    for line in ["8÷2=5", "8X2=5"] {
+      result = run_plan("easy\n{line}\n", "--plus-minus -o quiz")
+      expect_refusal(result, "line 2: it has × or /, so --plus-minus rules it out")
+    }
+
+    expect run_plan("8 ÷ 2 = 5\n27X2=81\n", "--seed 5") == CommandResult { stdout }
+  })
+}
