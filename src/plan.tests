@@ -233,3 +233,24 @@ test "nothing else ends a line" {
     expect refusal("# note{char}hard 3\nhard 3") == :bad_line(2, :not_a_round)
   }
 }
+
+// Each character that README.md says an equation may have, and how a card prints it.
+const typed_chars = "0123456789+−-×xX*/÷="
+const printed_chars = "0123456789+−−××××//="
+
+test "a character is read just as README.md's list says, with or without plus and minus" {
+  set_time_limit(120s)
+  for code in 0..=0xffff {
+    char = Char.of(u32(code)) else continue
+    if char is ' ' | '\n' | '\r' { continue }
+
+    line = "8{char}2=5"
+    if typed_chars.char_list().find(char) is some(at) {
+      usual = "8{printed_chars.char_list()[at]}2=5"
+      expect parse_equation(line) == row(usual)
+      for plus_minus in [false, true] { expect fault(line, plus_minus) == fault(usual, plus_minus) }
+    } else {
+      expect fault(line) == :not_a_round
+    }
+  }
+}
