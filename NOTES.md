@@ -26,11 +26,11 @@
 - Dealt puzzles start from `a ? b = c` with numbers up to 99, or from three single digits and a result up to 99.
 - A puzzle with more than four repairs is discarded, so that a back can show them all.
 - With `--plus-minus`, a player may still make `×` and `/`, since the small print is the same. So a puzzle that has such a repair is discarded, even if it has other repairs.
-- With `--plus-minus`, an equation in a plan that has `×` or `/` is refused for that, whatever else is wrong with it, unless a number has a space in it. `÷` and a capital `X` aren't read as signs, so a line with one is still neither kind of round.
+- With `--plus-minus`, an equation in a plan that has `×` or `/` is refused for that, whatever else is wrong with it, unless a number has a space in it.
 - Two rounds only share an answer if it has the same symbols in the same order. So one night may have both `3 + 5 = 8` and `5 + 3 = 8`.
 - Without a plan, no two cards in a deck have the same front, and the easiest come first. Two may share an answer.
 - Each starting equation is tried once for a deck, or once for each dealt round of a plan. If they run out before the deck is full, the command says how many puzzles it found, and prints and saves no deck.
-- A plan is UTF-8, and may begin with a byte-order mark. Spaces and tabs at either end of a line don't count, even before a `#`. Grades and `x` are in lower case.
+- A plan is UTF-8, and may begin with a byte-order mark. Spaces and tabs at either end of a line don't count, even before a `#`. Grades are in lower case.
 - A line with any character but digits, signs and spaces isn't an equation. So `2+3=7 1 move`, or a tab between two digits, is neither kind of round.
 - A plan is read from the top, and only its first fault is reported. A 51st round is such a fault. Nothing is dealt until the whole plan has passed.
 - A back with three or four repairs of a ten-symbol equation gives each a line of its own, so that no match is under 4 mm long.

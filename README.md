@@ -34,7 +34,8 @@ The exit code is 1 if the puzzles run out, which takes thousands, 2 for a wrong 
     hard 2
 
 - `easy`, `medium` or `hard` deals a puzzle of that grade. A space and `1` or `2` after it sets the number of moves.
-- Anything else is your own equation, of ten symbols at most. Spaces beside a sign are ignored, `-` means `−`, and `x` or `*` means `×`. It's checked and graded like a dealt puzzle, and states the fewest moves that fix it, so it takes no number of moves.
+- Anything else is your own equation, of ten symbols at most. Spaces beside a sign are ignored. It's checked and graded like a dealt puzzle, and states the fewest moves that fix it, so it takes no number of moves.
+- The signs are `+`, `−`, `×`, `/` and `=`. You can also type `-` for `−`, `x`, `X` or `*` for `×`, and `÷` for `/`. No other character is a sign, and the cards and key show the usual ones.
 
 A line ends at a line feed, at a carriage return, or at a carriage return and line feed together, which count as one. A plan may mix them, and messages count lines by the same rule. Nothing else ends a line.
 

@@ -112,7 +112,8 @@ fn has_space_in_number(line: Str) -> Bool {
 fn symbol_typed_as(char: Char) -> Symbol? {
   match char {
     '-' => :minus
-    'x' | '*' => :times
+    'x' | 'X' | '*' => :times
+    '÷' => :divide
     else => Symbol.all.first_where(symbol => symbol.glyph == "{char}")
   }
 }

@@ -46,7 +46,7 @@ test "a plan has 1 to 50 rounds" {
 
 test "a line of neither kind is refused" {
   grades = ["hard 3", "hard 0", "hard 01", "hard +1", "hard1", "hard 1 2", "Hard", "tricky"]
-  for line in grades[..] + ["easy 6+4=4", "6+4=4 # a classic", "8÷2=3", "6+4=٤"] {
+  for line in grades[..] + ["easy 6+4=4", "6+4=4 # a classic", "8:2=3", "6+4=٤"] {
     expect fault(line) == :not_a_round
   }
 }
@@ -91,11 +91,11 @@ test "the first bad line is named, counting those that are skipped" {
 
 test "plus and minus rule out × and /, however they're typed and whatever else is wrong" {
   typed = ["27x2=81", "27*2=81", "27×2=81", "8/2=5", "81 = 27 x 2", "7x7=14"]
-  for line in typed[..] + ["2x2=4", "7/2=3", "120x130=260", "1/0=1", "x"] {
+  for line in typed[..] + ["8÷2=3", "27X2=81", "2x2=4", "7/2=3", "120x130=260", "1/0=1", "x"] {
     expect fault(line, plus_minus: true) == :ruled_out
   }
 
-  expect fault(each("8÷2=3", "27X2=81", "six"), plus_minus: true) == :not_a_round
+  expect fault(each("8:2=3", "six", "SIX"), plus_minus: true) == :not_a_round
 }
 
 test "plus and minus rule out an equation that × or / can repair" {
