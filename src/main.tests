@@ -538,3 +538,18 @@ test "÷ and a capital X are read as / and ×, which --plus-minus rules out" wit
     expect run_plan("8 ÷ 2 = 5\n27X2=81\n", "--seed 5") == CommandResult { stdout }
   })
 }
+
+test "a folder that isn't empty is refused with the name of something in it" with scenarios {
+  with_tool(() => {
+    write_file("quiz/.DS_Store", "x")
+    expect run_command("--count 1 --out quiz") == not_empty("quiz", ".DS_Store")
+
+    for name in ["scores.txt", "menu.txt", "prizes.txt"] { write_file("night/{name}", "x") }
+    expect run_plan("6+4=4\n", "--out night") == not_empty("night", "menu.txt")
+  })
+}
+
+fn not_empty(place: Str, name: Str) -> CommandResult {
+  stderr = "matchsticks: \"{place}\": the folder isn't empty: it has \"{name}\"\n"
+  CommandResult { exit_code: 3, stderr }
+}
