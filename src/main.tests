@@ -553,3 +553,45 @@ fn not_empty(place: Str, name: Str) -> CommandResult {
   stderr = "matchsticks: \"{place}\": the folder isn't empty: it has \"{name}\"\n"
   CommandResult { exit_code: 3, stderr }
 }
+
+// Parts of a file's name, and how a message shows them.
+table Piece       | text: Str            | shown: Str {
+  hidden          | ".d"                 | ".d"
+  space           | " "                  | " "
+  ten             | "10"                 | "10"
+  nine            | "9"                  | "9"
+  capital         | "Z"                  | "Z"
+  small           | "a"                  | "a"
+  card            | "card-001-front.svg" | "card-001-front.svg"
+  half_saved      | ".card-001-front.svg.cbac40de0535fb63.saving~" | ".card-001-front.svg.cbac40de0535fb63.saving~"
+  quote           | "\""                 | "\""
+  accent          | "é"                  | "é"
+  wide            | "\u{ff21}"           | "\u{ff21}"
+  emoji           | "\u{1f525}"          | "\u{1f525}"
+  line_feed       | "\n"                 | `\x0a`
+  carriage_return | "\r"                 | `\x0d`
+  escape          | "\u{1b}"             | `\x1b`
+  line_separator  | "\u{2028}"           | `\xe2\x80\xa8`
+}
+
+type Name = List<Piece> where 1 <= it.size <= 3
+type Names = List<Name> where 1 <= it.size <= 5
+
+fn spelled(name: Name) -> Text { name.map(piece => piece.text).join("") }
+
+test "whatever a folder has, it's left alone, and one line names the first thing in it" (
+  names: Names,
+  are_folders: Bool,
+) with scenarios {
+  first = names.min_by(name => spelled(name).char_list().map(char => Int(char))) else panic("none")
+  with_tool(() => {
+    for name in names {
+      write_file("quiz/{spelled(name)}{if are_folders { "/notes" } else { "" }}", "mine")
+    }
+
+    before = scenarios.main_host().edit_disk(disk => (copy disk.files, copy disk.folders))
+    expect run_command("-n 1 -m 1 -o quiz")
+      == not_empty("quiz", first.map(piece => piece.shown).join(""))
+    expect scenarios.main_host().edit_disk(disk => (copy disk.files, copy disk.folders)) == before
+  })
+}
