@@ -15,6 +15,7 @@
 9. Every table gets each round's puzzle exactly once, with no answer on it.
 10. With `--plus-minus`, no equation on a card, on a sheet or in the key has `×` or `/`.
 11. Without `--plus-minus`, a seed and options make just what they did before that option was added.
+12. A save never changes or removes anything that was already in the folder.
 
 ## Other rules
 - Every symbol keeps its place, a digit stays a digit and a sign stays a sign. So nobody may add or remove a symbol, read `+` less its bar as `1`, make `≠` or turn the card over.
@@ -36,3 +37,4 @@
 - A back with three or four repairs of a ten-symbol equation gives each a line of its own, so that no match is under 4 mm long.
 - Where `+` becomes `×`, or the reverse, a back's two arrows keep apart, and each has a shaft that can be followed.
 - The key is saved last, after any sheets for the tables. A failed save leaves some cards and no key, and the folder has to be emptied before another try.
+- Where a message names something in a refused folder, line breaks, control characters and bytes that aren't UTF-8 are shown as codes, such as `\x0a`.

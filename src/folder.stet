@@ -1,6 +1,7 @@
 // Saves a deck's cards, sheets and key, and any sheets for a night's tables.
 import io
 import markup
+import system
 import ./card
 import ./deck { Unit }
 import ./key
@@ -8,12 +9,21 @@ import ./puzzle { Puzzle }
 import ./sheet { Side, cards_per_sheet }
 import ./tables { TableCount }
 
+// `first_name` comes first by character code, of all that the folder has, hidden or not.
+pub type NotEmpty { error: io.Error, first_name: Text }
+
+pub NotEmpty is Shown {
+  fn text(self) -> LogLine { system.unquoted_line("{@error}: it has \"{@first_name}\"") }
+}
+
 // The folder has to be new or empty, so that an old deck's cards are never lost, or left beside a
 // key that isn't theirs. The key is saved last, so a folder that has one is complete. If two
 // runs race, both begin with the same file, and only one can create it.
 pub fn save_deck(folder: Path, puzzles: [Puzzle], unit: Unit, seed: u64, table_count: TableCount?) {
   io.make_folders(folder)
-  if not io.list_names(folder).is_empty() { fail io.error(folder, :not_empty) }
+  if io.list_names(folder).first() is some(first_name) {
+    fail NotEmpty { error: io.error(folder, :not_empty), first_name }
+  }
 
   for first in 0..puzzles.size by cards_per_sheet {
     group = puzzles[first..].first_items(cards_per_sheet)

@@ -161,8 +161,7 @@ test "a folder that's in use is left alone" with scenarios {
   with_tool(() => {
     first = run_command("-n 1 -s 1 -o quiz")
     second = run_command("-n 10 -s 2 -o quiz")
-    expect second
-      == CommandResult { exit_code: 3, stderr: "matchsticks: \"quiz\": the folder isn't empty\n" }
+    expect second == not_empty("quiz", "card-001-back.svg")
     expect read_file("quiz/key.txt") == first.stdout
     expect read_file("quiz/card-002-front.svg") is none
   })
