@@ -3,8 +3,24 @@
 set -eu
 export LC_ALL=C
 
-"$PROGRAM" --count 1002 --moves 1 --seed 1 --out big > key
-seq -f 'big/card-%04g-front.svg' 1002 > expected
-ls big/card-*-front.svg | cmp - expected
-seq -f 'big/sheet-%03g-front.svg' 251 > expected
-ls big/sheet-*-front.svg | cmp - expected
+# Takes a deck's size, and how many digits its cards' and its sheets' names should have.
+expect_in_order() {
+  "$PROGRAM" --count "$1" --moves 1 --seed 1 --out big > key
+  seq -f 'Card %g' "$1" > labels
+  grep -o '^Card [0-9]*' key | cmp - labels
+  for side in front back; do
+    seq -f "big/card-%0$2g-$side.svg" "$1" > names
+    seq -f "big/sheet-%0$3g-$side.svg" $((($1 + 3) / 4)) >> names
+    ls big/*-$side.svg | cmp - names
+
+    # Printing the files in the order of their names gives the cards in the key's order.
+    for kind in card sheet; do
+      cat big/$kind-*-$side.svg | grep -o 'Card [0-9]*' | cmp - labels
+    done
+  done
+
+  rm -r big
+}
+
+expect_in_order 999 3 3
+expect_in_order 1002 4 3

@@ -1,0 +1,33 @@
+import system { FakeDisk }
+import ./helpers { row }
+
+// This has room for a sheet or two, so that a large deck's save soon stops.
+fn small_disk() -> FakeDisk {
+  var disk = FakeDisk.new()
+  disk.free_bytes = 200_000
+  disk
+}
+
+with Fs, Disk, FileInfo, FileControl = small_disk()
+
+fn deck_of(count: Int) -> List<Puzzle> { List.filled(count, Puzzle.check(row("6+4=4"), 1)) }
+
+test "a name's number is as wide as the last card's or the last sheet's, and at least three" {
+  (count, first_card, first_sheet) = each(
+    (9, "001", "001"),
+    (999, "001", "001"),
+    (1000, "0001", "001"),
+    (3996, "0001", "001"),
+    (3997, "0001", "0001"),
+    (9999, "0001", "0001"),
+    (10_000, "00001", "0001"),
+    (39_996, "00001", "0001"),
+    (39_997, "00001", "00001"),
+  )
+
+  expect save_deck("quiz", deck_of(count), :card, 1, none) fails io.Error { reason: :full, .. }
+  for side in ["front", "back"] {
+    expect Fs.files.has("quiz/card-{first_card}-{side}.svg")
+    expect Fs.files.has("quiz/sheet-{first_sheet}-{side}.svg")
+  }
+}
