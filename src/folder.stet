@@ -17,13 +17,14 @@ pub NotEmpty is Shown {
 }
 
 // The folder has to be new or empty, so that an old deck's cards are never lost, or left beside a
-// key that isn't theirs. The key is saved last, so a folder that has one is complete. If two
-// runs race, both begin with the same file, and only one can create it.
+// key that isn't theirs. The key is saved last, so a folder that has one is complete.
 pub fn save_deck(folder: Path, puzzles: [Puzzle], unit: Unit, seed: u64, table_count: TableCount?) {
   io.make_folders(folder)
-  if io.list_names(folder).first() is some(first_name) {
-    fail NotEmpty { error: io.error(folder, :not_empty), first_name }
-  }
+  check_empty(folder)
+
+  // Runs that both found it empty take turns, so the second finds the first's cards.
+  _lock = lock_if_supported(folder)
+  check_empty(folder)
 
   for first in 0..puzzles.size by cards_per_sheet {
     group = puzzles[first..].first_items(cards_per_sheet)
@@ -35,6 +36,16 @@ pub fn save_deck(folder: Path, puzzles: [Puzzle], unit: Unit, seed: u64, table_c
   }
 
   io.save_new("{folder}/key.txt", key.write(puzzles, unit, seed))
+}
+
+fn check_empty(folder: Path) {
+  if io.list_names(folder).first() is some(first_name) {
+    fail NotEmpty { error: io.error(folder, :not_empty), first_name }
+  }
+}
+
+fn lock_if_supported(folder: Path) -> io.Lock? {
+  io.lock("{folder}/") catch io.Error { reason: :unsupported, .. } { return none }
 }
 
 // Saves one side of a sheet, and of each card on it. `first` is where the group starts in the deck.

@@ -1,4 +1,5 @@
 import system { FakeDisk }
+import tasks
 import ./helpers { row }
 
 // This has room for a sheet or two, so that a large deck's save soon stops.
@@ -30,4 +31,30 @@ test "a name's number is as wide as the last card's or the last sheet's, and at 
     expect Fs.files.has("quiz/card-{first_card}-{side}.svg")
     expect Fs.files.has("quiz/sheet-{first_sheet}-{side}.svg")
   }
+}
+
+test "saves at once don't mix their decks, even if their files' names differ" {
+  set_time_limit(120s)
+  decks: [(u64, Int)] = [(111_111, 1), (222_222, 1000), (333_333, 10_000)]
+  simulate(only: [], () => {
+    _ = tasks.map(decks, ((seed, count)) => {
+      save_deck("quiz", deck_of(count), :card, seed, none) catch _ {}
+    })
+  })
+
+  saved = Fs.files.values()
+  owners = decks.filter(((seed, _)) => saved.any(contents => contents.contains("{seed}")))
+  expect owners.size == 1
+}
+
+test "a folder that another run has begun to fill is refused without waiting for it" {
+  Fs.files["quiz/card-001-front.svg"] = []
+  _lock = io.lock("quiz/")
+  expect save_deck("quiz", deck_of(1), :card, 1, none) fails NotEmpty { .. }
+}
+
+test "a deck can be saved on a disk that has no locks" {
+  Fs.has_flock = false
+  save_deck("quiz", deck_of(1), :card, 1, none)
+  expect Fs.files.has("quiz/key.txt")
 }
