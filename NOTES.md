@@ -38,4 +38,5 @@
 - Where `+` becomes `×`, or the reverse, a back's two arrows keep apart, and each has a shaft that can be followed.
 - The key is saved last, after any sheets for the tables. A failed save leaves some cards and no key, and the folder has to be emptied before another try.
 - If two runs find the same folder empty, they take turns, and the second is refused for the first's cards. A disk that has no locks, or that two machines share, may not make them take turns. There, only decks whose cards' names are equally wide are sure not to mix.
+- The tables' sheets have two digits for the round and two for the sheet, which is enough for any night.
 - Where a message names something in a refused folder, line breaks, control characters and bytes that aren't UTF-8 are shown as codes, such as `\x0a`.

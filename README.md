@@ -21,6 +21,8 @@ The same seed and options make the same deck. The `--out` folder has to be new o
 - `sheet-001-front.svg`, `sheet-001-back.svg` and so on, with four cards on landscape A4. Each asks a browser for that paper, with no margin. Print them at full size, on both sides, flipping on the short edge.
 - `key.txt`.
 
+So that the files sort in order, every card's number has as many digits as the last card's, and at least three. A deck of 1,002 begins with `card-0001-front.svg`. The sheets do likewise, by the last sheet's number.
+
 A folder that has anything in it is refused and left alone. The message names the first thing in it by character code, which may be hidden, as `.DS_Store` is, or the half-saved file that Ctrl-C can leave.
 
 The exit code is 1 if the puzzles run out, which takes thousands, 2 for a wrong option or a plan that's refused, and 3 if the deck can't be written. A closed pipe ends it quietly with 141.

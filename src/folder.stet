@@ -27,8 +27,7 @@ pub fn save_deck(folder: Path, puzzles: [Puzzle], unit: Unit, seed: u64, table_c
   check_empty(folder)
 
   for first in 0..puzzles.size by cards_per_sheet {
-    group = puzzles[first..].first_items(cards_per_sheet)
-    for side in Side.all { save_side(folder, group, first, side, unit, seed) }
+    for side in Side.all { save_side(folder, puzzles, first, side, unit, seed) }
   }
 
   if table_count is some(count) {
@@ -48,22 +47,28 @@ fn lock_if_supported(folder: Path) -> io.Lock? {
   io.lock("{folder}/") catch io.Error { reason: :unsupported, .. } { return none }
 }
 
-// Saves one side of a sheet, and of each card on it. `first` is where the group starts in the deck.
-fn save_side(folder: Path, group: [Puzzle], first: Size, side: Side, unit: Unit, seed: u64) {
+// Saves one side of a sheet, and of each card on it. `first` is where the sheet starts in the deck.
+fn save_side(folder: Path, puzzles: [Puzzle], first: Size, side: Side, unit: Unit, seed: u64) {
   var faces = List<Html>()
-  for index, puzzle in group {
+  for index, puzzle in puzzles[first..].first_items(cards_per_sheet) {
     number = first + index + 1
     face = match side {
       :front => card.front(puzzle, unit.label(number), seed)
       :back => card.back(puzzle, unit.label(number), seed)
     }
 
-    io.save_new("{folder}/card-{number.zero_pad(3)}-{side.name}.svg", card.svg_file(face))
+    io.save_new("{folder}/{file_name("card", number, puzzles.size, side)}", card.svg_file(face))
     faces.push(face)
   }
 
   page = first / cards_per_sheet + 1
-  io.save_new("{folder}/sheet-{page.zero_pad(3)}-{side.name}.svg", sheet.svg_file(faces, side))
+  last_page = puzzles.size.ceil_div(cards_per_sheet)
+  io.save_new("{folder}/{file_name("sheet", page, last_page, side)}", sheet.svg_file(faces, side))
+}
+
+// Every number is as wide as the last, so that the names sort in order.
+fn file_name(kind: Str, number: Int, last: Int, side: Side) -> Text {
+  "{kind}-{number.zero_pad(max("{last}".size, 3))}-{side.name}.svg"
 }
 
 fn save_tables(folder: Path, puzzle: Puzzle, round: Int, count: TableCount, seed: u64) {
