@@ -44,7 +44,7 @@ fn check_empty(folder: Path) {
 }
 
 fn lock_if_supported(folder: Path) -> io.Lock? {
-  io.lock("{folder}/") catch io.Error { reason: :unsupported, .. } { return none }
+  io.lock(folder) catch io.Error { reason: :unsupported, .. } { return none }
 }
 
 // Saves one side of a sheet, and of each card on it. `first` is where the sheet starts in the deck.

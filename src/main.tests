@@ -594,3 +594,10 @@ test "whatever a folder has, it's left alone, and one line names the first thing
     expect scenarios.main_host().edit_disk(disk => (copy disk.files, copy disk.folders)) == before
   })
 }
+
+test "a folder can be named with a slash or a dot at its end" with scenarios {
+  place = each("quiz/", "quiz/.")
+  with_tool(() => {
+    expect run_command("-n 1 -s 1 -m 1 -o {place}").stdout == read_file("quiz/key.txt")
+  })
+}
