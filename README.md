@@ -101,7 +101,9 @@ When an equation is turned down for one of these reasons, it's proved that the r
 
 An equation can also be turned down for other reasons, such as its length or having more than four repairs. That those refusals are right is only tested.
 
-The proofs stop at the list of puzzles, and don't rule out a crash or a run that never ends. The rest is only tested:
+Of saving, it's proved that the program never asks to replace, rename or remove a file. It only makes and locks a folder, and saves files under free names, once a listing has come back empty. That it lists the right folder is only tested.
+
+Otherwise the proofs stop at the list of puzzles. They don't rule out a crash or a run that never ends. The rest is only tested:
 
 - **Which equations are arguable.** A separately written referee has to agree with the program on every short row that's tried, and on spoiled equations.
 - **The symbols' shapes,** which are compared with a drawing made by hand.

@@ -16,6 +16,11 @@ const fresh_seeds = 1_000_000
 
 const default_count = 12
 
+// Nothing that's already in the folder is changed or removed: a file is only saved under a free
+// name, and only once the folder has been found empty.
+claim never uses files except [files.read, io.make_folders, io.lock, io.save_new]
+claim before io.save_new(_, _, _) { last io.list_names returned names and names.is_empty() }
+
 type Count = Int where it >= 1
 
 // Makes false matchstick equations that one or two moves put right, and prints their key.
