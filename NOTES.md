@@ -14,7 +14,7 @@
 8. Every round of a plan is made just as it was written, or the plan is refused. The host's own equations have every guarantee that a dealt puzzle has.
 9. Every table gets each round's puzzle exactly once, with no answer on it.
 10. With `--plus-minus`, no equation on a card, on a sheet or in the key has `×` or `/`.
-11. Without `--plus-minus`, a seed and options make just what they did before that option was added.
+11. A seed, options and rounds make the same cards and key as they did in earlier versions.
 12. A save never changes or removes anything that was already in the folder.
 
 ## Other rules

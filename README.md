@@ -109,7 +109,7 @@ Otherwise the proofs stop at the list of puzzles. They don't rule out a crash or
 - **The symbols' shapes,** which are compared with a drawing made by hand.
 - **The exact points,** and where one grade ends and the next begins.
 - **That a deck or a night can be filled,** that its seed makes it again, and that the command passes on its options.
-- **That old decks stay the same.** Without `--plus-minus`, four seeds have to make the keys that they made before it was added.
+- **That old decks stay the same.** Six seeds, two of them with `--plus-minus`, have to make the keys that they made in earlier versions.
 - **That no picture shows `×` or `/` with `--plus-minus`,** outside the small print and the chart. Tests look for a diagonal match, and read the writing, on each kind of card and sheet.
 - **Reading a plan:** what each line means, which line is refused, and that the message gives the reason that was found. The referee has to agree on generated equations.
 - **The tables' sheets.** For every number of tables, tests read back each card's sticks and label, and look for any mark of an answer.

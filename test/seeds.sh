@@ -20,3 +20,9 @@ expect_key '2476050223 67444' --seed 1 --count 300
 expect_key '3789519033 5389' --seed 2 --count 40 --moves 1 --grade hard
 expect_key '1121211657 12991' --seed 3 --count 40 --moves 2 --grade easy
 expect_key '774975431 889' --seed 4 --plan night.txt
+
+printf '%s\n' 'hard 2' '6+4=4' 'easy' 'medium 1' > family.txt
+
+# These were taken when --plus-minus was new.
+expect_key '3015237134 22580' --plus-minus --seed 5 --count 100
+expect_key '2792674177 732' --plus-minus --seed 6 --plan family.txt
