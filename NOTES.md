@@ -1,7 +1,7 @@
 # Notes
 
 ## Open questions
-- **With `--plus-minus`, what about your own equation that has no `×` or `/`, but can be repaired with one?** `5 + 7 − 1 = 4` can become `5 − 7 / 7 = 4`. The key can't show that repair (rule 10) or leave it out (rule 4), so we refuse the line, and show the repair in the message.
+None.
 
 ## Rules that must always hold
 1. The equation on the front of a card is false.

@@ -111,9 +111,10 @@ Otherwise the proofs stop at the list of puzzles. They don't rule out a crash or
 - **That a deck or a night can be filled,** that its seed makes it again, and that the command passes on its options.
 - **That old decks stay the same.** Six seeds, two of them with `--plus-minus`, have to make the keys that they made in earlier versions.
 - **That no picture shows `×` or `/` with `--plus-minus`,** outside the small print and the chart. Tests look for a diagonal match, and read the writing, on each kind of card and sheet.
-- **Reading a plan:** what each line means, which line is refused, and that the message gives the reason that was found. The referee has to agree on generated equations.
+- **Reading a plan:** what each line means, which line is refused, and that the message gives the reason that was found. The referee has to agree on generated equations. Tests also draw rows with any spacing and plans with any mix of line endings, and try each character up to U+FFFF as a sign.
 - **The tables' sheets.** For every number of tables, tests read back each card's sticks and label, and look for any mark of an answer.
 - **The key's text.** Tests read it back, make each move with loose sticks and score it afresh. For a few cards, they also try every move and ask the referee whether an answer is missing.
 - **That a front's rules are the ones that the proofs use.** A simulated player reads a front, and tries new symbols and the other usual shapes of 6, 7 and 9 unless it rules them out. They have to find just the card's answers.
 - **The cards and sheets.** Tests read the sticks back from the SVG's coordinates, follow each arrow to its answer, and check that no picture covers another. Where `+` and `×` become each other, they measure that the two arrows keep apart and cross no stick. A front has to have just its usual words, and no mark of a move. If Chromium is installed, it has to print each kind of file on one page of the right size. No test looks at the pixels.
-- **Saving.** With simulated crashes and disk faults, a folder that has a key has to have the whole deck, and any tables' sheets.
+- **Saving.** With simulated crashes and disk faults, a folder that has a key has to have the whole deck, and any tables' sheets. Runs at the same time mustn't mix their decks. A folder of generated names has to be refused, with the first of them on one line, and left as it was.
+- **The files' names.** Decks of 999 and 1,002 have to be in the key's order when sorted by name. The first names are checked at each size, up to 39,997, where a number gets wider.
