@@ -1,15 +1,12 @@
 # Notes
 
-## Open questions
-None.
-
 ## Rules that must always hold
 1. The equation on the front of a card is false.
 2. Every answer is true in whole numbers, uses the same number of sticks, and takes exactly the stated number of moves.
 3. Nobody can fix a puzzle in fewer moves than its card says.
 4. Nobody who keeps to the rules on a card's front finds a repair that isn't in the key.
 5. Following the arrows on a card's back turns its front into the answer.
-6. A repair is graded higher when a stick travels between symbols or a sign changes.
+6. A repair is graded higher when a stick travels between symbols or a sign changes. It gets more stars, even if the grade's word stays the same.
 7. No round of a night gives another away: no two share a front or an answer.
 8. Every round of a plan is made just as it was written, or the plan is refused. The host's own equations have every guarantee that a dealt puzzle has.
 9. Every table gets each round's puzzle exactly once, with no answer on it.
@@ -18,25 +15,23 @@ None.
 12. A save never changes or removes anything that was already in the folder.
 
 ## Other rules
-- Every symbol keeps its place, a digit stays a digit and a sign stays a sign. So nobody may add or remove a symbol, read `+` less its bar as `1`, make `≠` or turn the card over.
-- An equation is *arguable* if its sides are equal but it isn't written in plain whole numbers, as in `5 = 5 = 5`, `05 + 3 = 8`, `3 / 2 × 4 = 6` and `2 − 5 + 7 = 4`. A puzzle that can be turned into one, in its stated number of moves or fewer, is discarded.
-- A deck's number is only its seed. Other options, or another plan, make different cards with the same number.
-- A traveling stick adds one star, and needn't change the grade's word.
+### Puzzles
 - Each digit has one shape: 6 and 9 take six sticks, 7 takes three, and 1 stands at the right of its place.
-- A printed equation and its answers have one equals sign and no leading zero, and no step of them is negative or a fraction. A repair may move the equals sign.
-- Dealt puzzles start from `a ? b = c` with numbers up to 99, or from three single digits and a result up to 99.
-- A puzzle with more than four repairs is discarded, so that a back can show them all.
-- With `--plus-minus`, a player may still make `×` and `/`, since the small print is the same. So a puzzle that has such a repair is discarded, even if it has other repairs.
-- With `--plus-minus`, an equation in a plan that has `×` or `/` is refused for that, whatever else is wrong with it, unless a number has a space in it.
-- Two rounds only share an answer if it has the same symbols in the same order. So one night may have both `3 + 5 = 8` and `5 + 3 = 8`.
-- Without a plan, no two cards in a deck have the same front, and the easiest come first. Two may share an answer.
-- Each starting equation is tried once for a deck, or once for each dealt round of a plan. If they run out before the deck is full, the command says how many puzzles it found, and prints and saves no deck.
+- A printed equation and its answers are *plain*: they have one equals sign and no leading zero, and no step of them is negative or a fraction. A repair may move the equals sign, but may not make `≠` or turn the card over.
+- An equation is *arguable* if its sides are equal but it isn't plain, as in `5 = 5 = 5`, `05 + 3 = 8`, `3 / 2 × 4 = 6` and `2 − 5 + 7 = 4`. A puzzle that can be turned into one, in its stated number of moves or fewer, is discarded.
+- Dealt puzzles start from `a ? b = c` with numbers up to 99, or from three single digits and a result up to 99. Each such equation is tried once for a deck, or once for each dealt round of a plan. If they run out, the command says how many puzzles it found, and prints and saves no deck.
+- A deck's number is only its seed. Other options, or another plan, make different cards with the same number.
+
+### Plans
 - A plan is UTF-8, and may begin with a byte-order mark. Spaces and tabs at either end of a line don't count, even before a `#`. Grades are in lower case.
 - A line with any character but digits, signs and spaces isn't an equation. So `2+3=7 1 move`, or a tab between two digits, is neither kind of round.
-- A plan is read from the top, and only its first fault is reported. A 51st round is such a fault. Nothing is dealt until the whole plan has passed.
+- A plan is read from the top, and only its first fault is reported. A 51st round is such a fault. With `--plus-minus`, an equation that has `×` or `/` is refused for that, unless a number has a space in it. Nothing is dealt until the whole plan has passed.
+
+### Cards
 - A back with three or four repairs of a ten-symbol equation gives each a line of its own, so that no match is under 4 mm long.
 - Where `+` becomes `×`, or the reverse, a back's two arrows keep apart, and each has a shaft that can be followed.
+
+### Saving
 - The key is saved last, after any sheets for the tables. A failed save leaves some cards and no key, and the folder has to be emptied before another try.
 - If two runs find the same folder empty, they take turns, and the second is refused for the first's cards. A disk that has no locks, or that two machines share, may not make them take turns. There, only decks whose cards' names are equally wide are sure not to mix.
-- The tables' sheets have two digits for the round and two for the sheet, which is enough for any night.
 - Where a message names something in a refused folder, line breaks, control characters and bytes that aren't UTF-8 are shown as codes, such as `\x0a`.
