@@ -1,6 +1,4 @@
 import ./helpers
-import ./model
-import ./referee
 
 test "a deck has different puzzles of the kind that was ordered, easiest first" {
   moves = each(1..=2)
@@ -27,8 +25,7 @@ test "a player who tries every move finds just the listed repairs, and none soon
   set_time_limit(120s)
   for puzzle in deal(Order { count: 6, seed: 3, moves: each(1..=2) }) {
     for moves in 0..=puzzle.moves {
-      rows = model.rows_after(puzzle.printed, moves).keys()
-      found = rows.filter(row => referee.verdict(row) is :right | :arguable)
+      found = helpers.true_or_arguable_after(puzzle.printed, moves)
       expect found.size == if moves == puzzle.moves { puzzle.repairs.size } else { 0 }
       expect found.all(row => puzzle.repairs.any(repair => repair.answer == row))
     }

@@ -16,6 +16,11 @@ pub fn writing(svg: Str) -> List<Text> {
   shown.map(part => "{part.cut('<').0.trim()}").filter(text => not text.is_empty())
 }
 
+// Returns each card on a sheet, starting with where it lies.
+pub fn cut_into_cards(sheet: Str) -> List<Text> {
+  sheet.split_text("class=\"card\"").list()[1..].map(part => "{part}")
+}
+
 // Finds where each copy of a shape, such as "match", lies in a row of this many symbols.
 pub fn places_of(shape: Str, svg: Str, columns: Size) -> List<Place> {
   svg.lines().filter(line => line.contains("href=\"#{shape}\"")).map(line => {

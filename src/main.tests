@@ -4,8 +4,6 @@ import ./card
 import ./eye
 import ./helpers
 import ./host
-import ./model
-import ./referee
 
 fn with_tool(scene: fn()) { scenarios.run(main, autostart: false, scene) }
 
@@ -38,8 +36,7 @@ test "the printed key has just the answers that a player can find" with scenario
     expect entries.size == 4
     for index, entry in entries {
       host.check_entry(entry, index + 1)
-      rows = model.rows_after(entry.printed, moves).keys()
-      found = rows.filter(row => referee.verdict(row) is :right | :arguable)
+      found = helpers.true_or_arguable_after(entry.printed, moves)
       expect entry.answers[0].moves.size == moves and entry.answers.size == found.size
       expect Set.of(entry.answers.map(answer => answer.row)) == Set.of(found)
     }
@@ -81,8 +78,8 @@ test "saves each card and the key" with scenarios {
 
 fn cards_on(sheet: Str) -> List<Text> {
   svg = read_file("quiz/sheet-{sheet}.svg") else panic("the sheet is missing")
-  svg.split_text("class=\"card\"").list()[1..].map(part => {
-    "{eye.between(part, ">Card ", "<")} at {eye.between(part, "translate(", ")")}"
+  eye.cut_into_cards(svg).map(face => {
+    "{eye.between(face, ">Card ", "<")} at {eye.between(face, "translate(", ")")}"
   })
 }
 
@@ -376,8 +373,7 @@ test "with --plus-minus, the key still has every answer that a player can find" 
       host.check_entry(entry, index + 1)
 
       // This player may make × and /, as the card's small print allows.
-      rows = model.rows_after(entry.printed, moves).keys()
-      found = rows.filter(row => referee.verdict(row) is :right | :arguable)
+      found = helpers.true_or_arguable_after(entry.printed, moves)
       expect Set.of(entry.answers.map(answer => answer.row)) == Set.of(found)
       expect not helpers.signs_in(found + [entry.printed]).chars.any(sign => sign is '×' | '/')
     }

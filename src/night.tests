@@ -20,21 +20,13 @@ test "every round is what its line asked for, in the plan's order" (seed: u64) {
   expect shares_nothing(puzzles)
 }
 
-test "fifty rounds of any one kind can be dealt, and share no front or answer" {
+test "fifty rounds of any one kind can be dealt, with or without plus and minus" {
   set_time_limit(120s)
-  (grade, moves) = (each(Grade.all), each(1..=2))
-  puzzles = night("{grade.name} {moves}\n".repeat(50), 1)
+  (grade, moves, plus_minus) = (each(Grade.all), each(1..=2), each(false, true))
+  puzzles = deal(Plan.parse("{grade.name} {moves}\n".repeat(50), plus_minus), 1)
   expect puzzles.size == 50 and shares_nothing(puzzles)
   expect puzzles.all(puzzle => puzzle.effort().grade() == grade and puzzle.moves == moves)
-}
-
-test "fifty rounds of any one kind can be dealt with only plus and minus" {
-  set_time_limit(120s)
-  (grade, moves) = (each(Grade.all), each(1..=2))
-  puzzles = deal(Plan.parse("{grade.name} {moves}\n".repeat(50), plus_minus: true), 1)
-  expect puzzles.size == 50 and shares_nothing(puzzles)
-  expect puzzles.all(puzzle => puzzle.effort().grade() == grade and puzzle.moves == moves)
-  expect signs_in(fronts_and_answers(puzzles)) == "+−="
+  if plus_minus { expect signs_in(fronts_and_answers(puzzles)) == "+−=" }
 }
 
 test "a grade alone gives rounds of one move and of two" {

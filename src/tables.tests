@@ -7,7 +7,7 @@ test "however many tables there are, each gets the puzzle once, in order, with n
   puzzle = Puzzle.check(row("6+4=4"), 1)
   var table = 0
   for index, svg in sheets(puzzle, 2, count, 7) {
-    cards = svg.split_text("class=\"card\"").list()[1..].map(part => "{part}")
+    cards = eye.cut_into_cards(svg)
     expect 1 <= cards.size == min(4, count - 4 * index)
     for at, face in cards {
       table += 1
