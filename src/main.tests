@@ -30,15 +30,20 @@ test "prints the example in README.md" with scenarios {
 
 test "the printed key has just the answers that a player can find" with scenarios {
   set_time_limit(120s)
-  moves = each(1..=2)
+  (moves, option) = (each(1..=2), each("", "--plus-minus"))
   with_tool(() => {
-    entries = host.read_key(run_command("-n 4 -s 11 -m {moves}").stdout)
+    entries = host.read_key(run_command("-n 4 -s 11 -m {moves} {option}").stdout)
     expect entries.size == 4
     for index, entry in entries {
       host.check_entry(entry, index + 1)
+
+      // Even with --plus-minus, this player may make × and /, as the card's small print allows.
       found = helpers.true_or_arguable_after(entry.printed, moves)
       expect entry.answers[0].moves.size == moves and entry.answers.size == found.size
       expect Set.of(entry.answers.map(answer => answer.row)) == Set.of(found)
+      if option == "--plus-minus" {
+        expect not helpers.signs_in(found + [entry.printed]).chars.any(sign => sign is '×' | '/')
+      }
     }
   })
 }
@@ -108,11 +113,13 @@ test "each side of a sheet has that side of its cards" with scenarios {
   })
 }
 
-// Reads the pictures that a deck of two should have.
-fn pictures_in(place: Str) -> List<Text?> {
-  ["card-001", "card-002", "sheet-001"].flat_map(name => {
+// Reads the pictures that a deck of two should have, and then these sheets for the tables.
+fn pictures_in(place: Str, table_sheets: [Str] = []) -> List<Text?> {
+  two_sided = ["card-001", "card-002", "sheet-001"].flat_map(name => {
     ["front", "back"].map(side => read_file("{place}/{name}-{side}.svg"))
   })
+
+  two_sided + table_sheets.map(name => read_file("{place}/round-{name}.svg"))
 }
 
 test "every kind of picture asks for paper that it fills exactly" with scenarios {
@@ -127,19 +134,32 @@ test "every kind of picture asks for paper that it fills exactly" with scenarios
   })
 }
 
+// Saves a deck of two on a sound machine, and then again with crashes and disk faults.
+fn expect_key_only_with_whole_deck(options: Str, table_sheets: [Str]) {
+  whole = run_command("{options} -o whole")
+  pictures = pictures_in("whole", table_sheets)
+  expect pictures.all(svg => svg is not none)
+
+  attempt = simulate(() => run_command("{options} -o quiz"))
+  saved_key = read_file("quiz/key.txt")
+  if attempt.exit_code == 0 { expect attempt == whole }
+  if attempt.stdout != "" { expect saved_key is not none }
+  if saved_key is not none {
+    expect saved_key == whole.stdout and pictures_in("quiz", table_sheets) == pictures
+  }
+}
+
 test "whatever fails, a folder that has a key has the whole deck" with scenarios {
   set_time_limit(120s)
-  with_tool(() => {
-    whole = run_command("-n 2 -s 1 -m 1 -o whole")
-    expect pictures_in("whole").all(svg => svg is not none)
+  with_tool(() => expect_key_only_with_whole_deck("-n 2 -s 1 -m 1", table_sheets: []))
+}
 
-    attempt = simulate(() => run_command("-n 2 -s 1 -m 1 -o quiz"))
-    saved_key = read_file("quiz/key.txt")
-    if attempt.exit_code == 0 { expect attempt == whole }
-    if attempt.stdout != "" { expect saved_key is not none }
-    if saved_key is not none {
-      expect saved_key == whole.stdout and pictures_in("quiz") == pictures_in("whole")
-    }
+test "whatever fails, a night's folder that has a key has every table's sheets" with scenarios {
+  set_time_limit(120s)
+  table_sheets = ["01-tables-01", "01-tables-02", "02-tables-01", "02-tables-02"]
+  with_tool(() => {
+    write_file("night.txt", "6+4=4\n9*5=18")
+    expect_key_only_with_whole_deck("--plan night.txt -s 1 --tables 5", table_sheets)
   })
 }
 
@@ -313,30 +333,6 @@ test "tables number 1 to 99, and need a plan and a folder" with scenarios {
   })
 }
 
-// Reads the tables' sheets for a night of two rounds and five tables.
-fn table_sheets_in(place: Str) -> List<Text?> {
-  ["01-tables-01", "01-tables-02", "02-tables-01", "02-tables-02"].map(name => {
-    read_file("{place}/round-{name}.svg")
-  })
-}
-
-test "whatever fails, a night's folder that has a key has every table's sheets" with scenarios {
-  set_time_limit(120s)
-  with_tool(() => {
-    whole = run_plan("6+4=4\n9*5=18", "-s 1 --tables 5 -o whole")
-    expect table_sheets_in("whole").all(svg => svg is not none)
-
-    attempt = simulate(() => run_command("--plan night.txt -s 1 --tables 5 -o quiz"))
-    saved_key = read_file("quiz/key.txt")
-    if attempt.exit_code == 0 { expect attempt == whole }
-    if attempt.stdout != "" { expect saved_key is not none }
-    if saved_key is not none {
-      expect saved_key == whole.stdout and pictures_in("quiz") == pictures_in("whole")
-      expect table_sheets_in("quiz") == table_sheets_in("whole")
-    }
-  })
-}
-
 test "two nights at once don't mix their sheets" with scenarios {
   with_tool(() => {
     write_file("a.txt", "6+4=4")
@@ -359,23 +355,6 @@ test "--plus-minus is in the help, and takes no value" with scenarios {
     expect run_command("--help").stdout.contains("--plus-minus")
     for arguments in ["--plus-minus=yes", "--plus-minus yes"] {
       expect_refusal(run_command("{arguments} -o quiz"), "matchsticks: ")
-    }
-  })
-}
-
-test "with --plus-minus, the key still has every answer that a player can find" with scenarios {
-  set_time_limit(120s)
-  moves = each(1..=2)
-  with_tool(() => {
-    entries = host.read_key(run_command("--plus-minus -n 4 -s 11 -m {moves}").stdout)
-    expect entries.size == 4
-    for index, entry in entries {
-      host.check_entry(entry, index + 1)
-
-      // This player may make × and /, as the card's small print allows.
-      found = helpers.true_or_arguable_after(entry.printed, moves)
-      expect Set.of(entry.answers.map(answer => answer.row)) == Set.of(found)
-      expect not helpers.signs_in(found + [entry.printed]).chars.any(sign => sign is '×' | '/')
     }
   })
 }
