@@ -1,6 +1,7 @@
 // How the command treats its folder: when it's in use, when a save fails and when runs overlap.
 import server/scenarios { CommandResult, check_concurrent, read_file, run_command, write_file }
-import ../main { pictures_in, run_plan, with_tool }
+import ../main { run_plan, with_tool }
+import ./files { pictures_in }
 
 test "a folder can be named with a slash or a dot at its end" with scenarios {
   place = each("quiz/", "quiz/.")
