@@ -45,6 +45,46 @@ test "--plus-minus goes with a count, moves and a grade, and its seed makes it a
   })
 }
 
+test "a seed makes its deck of hard one-move puzzles again" with scenarios {
+  stdout = """
+    Move One Matchstick: the key to deck 2
+
+    Card 1: 96 = 65 − 31  (move 1 of 33 matches; hard, 6 points)
+      96 − 65 = 31   lower bar of the = → lower bar of the −
+
+    Card 2: 8 = 4 − 4  (move 1 of 18 matches; hard, 6 points)
+      8 − 4 = 4   lower bar of the = → lower bar of the −
+
+    Card 3: 53 = 51 − 2  (move 1 of 25 matches; hard, 6 points)
+      53 − 51 = 2   lower bar of the = → lower bar of the −
+
+    """
+  with_tool(() => {
+    expect run_command("--seed 2 --count 3 --moves 1 --grade hard") == CommandResult { stdout }
+  })
+}
+
+test "a seed makes its deck of plus and minus again" with scenarios {
+  stdout = """
+    Move One Matchstick: the key to deck 5
+
+    Card 1: 4 − 1 = 0  (move 2 of 15 matches; medium, 3 points)
+      7 − 7 = 0   upper left of the 4 → its top; middle of the 4 → top of the 1
+      4 + 1 = 5   upper right of the 0 → its middle; lower left of the 0 → upright of the −
+
+    Card 2: 67 = 7 + 80  (move 2 of 29 matches; medium, 3 points)
+      87 = 1 + 86   upper right of the 0 → its middle; top of the second 7 → upper right of the 6
+      87 − 7 = 80   upright of the + → its lower bar; lower bar of the = → upper right of the 6
+
+    Card 3: 7 + 2 = 2  (move 2 of 17 matches; hard, 5 points)
+      4 − 2 = 2   top of the 7 → its upper left; upright of the + → middle of the 7
+
+    """
+  with_tool(() => {
+    expect run_command("--plus-minus --seed 5 --count 3") == CommandResult { stdout }
+  })
+}
+
 test "the printed key has just the answers that a player can find" with scenarios {
   set_time_limit(120s)
   (moves, option) = (each(1..=2), each("", "--plus-minus"))

@@ -23,6 +23,31 @@ test "a night's key has the plan's equations as rounds, in its order" with scena
   })
 }
 
+test "a night can mix dealt rounds with the host's own" with scenarios {
+  stdout = """
+    Move One Matchstick: the key to deck 6
+
+    Round 1: 44 = 42 − 2  (move 1 of 25 matches; hard, 6 points)
+      44 − 42 = 2   lower bar of the = → lower bar of the −
+
+    Round 2: 39 = 50  (move 2 of 24 matches; easy, 2 points)
+      30 = 30   middle of the 9 → its lower left; upper left of the 5 → its upper right
+      50 = 50   upper right of the 3 → its upper left; middle of the 9 → its lower left
+      39 = 39   upper left of the 5 → its upper right; lower left of the 0 → its middle
+      59 = 59   upper right of the 3 → its upper left; lower left of the 0 → its middle
+
+    Round 3: 8 / 2 + 1 = 2  (move 2 of 24 matches; easy, 2 points)
+      8 / 2 + 1 = 5   upper right of the second 2 → its upper left; lower left of the second 2 → its lower right
+      6 / 6 + 1 = 2   upper right of the first 2 → its upper left; upper right of the 8 → lower right of the first 2
+      9 / 9 + 1 = 2   lower left of the first 2 → its upper left; lower left of the 8 → lower right of the first 2
+
+    """
+  with_tool(() => {
+    expect run_plan("\u{feff}\thard 1 \n  # the break\n39=50\neasy 2\n", "--seed 6")
+      == CommandResult { stdout }
+  })
+}
+
 test "a lone carriage return ends a line, even a comment" with scenarios {
   stdout = """
     Move One Matchstick: the key to deck 4
@@ -91,12 +116,23 @@ test "a bad plan is refused in plain words, and nothing is saved" with scenarios
       ("5-5=6\n", "line 1: the fewest moves that balance it can make it arguable, as in 5 = 5 = 5"),
       ("hard 2\n5+6=6\n", "line 2: it has more than four repairs"),
       ("6+4=4\n6 + 4 = 4\n", "line 2: it has the same front as line 1"),
+      ("# Friday\n\neasy\n9*5=18\n\n9 X 5 = 18\n", "line 6: it has the same front as line 4"),
       ("24+32=57\nmedium\n24+35=57\n", "line 3: it shares the answer 24 + 33 = 57 with line 1"),
     ] {
       expect_refusal(run_plan(text, "-o quiz"), words)
     }
 
     expect_refusal(run_plan("easy\n".repeat(51), "-o quiz"), "more than 50 rounds")
+  })
+}
+
+test "a line with two faults is refused for the one that's checked first" with scenarios {
+  fifty_rounds = "6+4=4\n" + "easy\n".repeat(49)
+  with_tool(() => {
+    expect_refusal(run_plan("2+3=7 1 move\n", "-o quiz"), "line 1: it's neither")
+    expect_refusal(run_plan("120+30=160\n120+130=250\n", "-o quiz"), "line 2: it's too long")
+    expect_refusal(run_plan("{fifty_rounds}2+2=4\n", "-o quiz"), "line 51: it's already true")
+    expect_refusal(run_plan("{fifty_rounds}6+4=4\n", "-o quiz"), "more than 50 rounds")
   })
 }
 
