@@ -62,7 +62,7 @@ test "agrees with the referee on every three signs between small numbers" {
 test "agrees with the referee on the rows that spoiling equations makes" {
   set_time_limit(120s)
   var seen = Set<Verdict>()
-  for family in sums.families() {
+  for family in sums.families(plus_minus: false) {
     for at in 0..family.size by family.size / 10 {
       for spoiled in search.rearrangements(family[at], 1) + search.rearrangements(family[at], 2) {
         compare(spoiled)

@@ -3,7 +3,7 @@ import ./repair { Grade }
 import ./search
 import ./symbols { spell }
 
-fn night(text: Str, seed: u64) -> List<Puzzle> { deal(Plan.parse(text), seed) }
+fn night(text: Str, seed: u64) -> List<Puzzle> { deal(Plan.parse(text, plus_minus: false), seed) }
 
 fn shares_nothing(puzzles: [Puzzle]) -> Bool {
   rows = fronts_and_answers(puzzles)

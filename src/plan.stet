@@ -50,7 +50,7 @@ pub type Fault =
   | same_front(line: Int)
   | same_answer(line: Int, answer: Row)
 
-pub fn Plan.parse(text: Str, plus_minus: Bool = false) -> Plan {
+pub fn Plan.parse(text: Str, plus_minus: Bool) -> Plan {
   claim if succeeds { result.plus_minus == plus_minus }
 
   var rounds = List<Round>(), line_numbers = List<Int>()

@@ -4,6 +4,10 @@ import ./search
 
 fn own(text: Str, moves: MoveCount) -> Round { :own(Puzzle.check(row(text), moves)) }
 
+fn rounds_in(text: Str, plus_minus: Bool = false) -> List<Round> {
+  Plan.parse(text, plus_minus).rounds
+}
+
 fn refusal(text: Str, plus_minus: Bool = false) -> Refusal? {
   _ = Plan.parse(text, plus_minus) catch refused { return refused }
   none
@@ -15,7 +19,7 @@ fn fault(line: Str, plus_minus: Bool = false) -> Fault? {
 }
 
 test "each line is a round, in order" {
-  expect Plan.parse("hard 2\n5 - 1 + 6 = 48\neasy\n6+4=4\nmedium 1\neasy").rounds == [
+  expect rounds_in("hard 2\n5 - 1 + 6 = 48\neasy\n6+4=4\nmedium 1\neasy") == [
     :dealt(:hard, 2),
     own("5−1+6=48", 2),
     :dealt(:easy, none),
@@ -26,21 +30,20 @@ test "each line is a round, in order" {
 }
 
 test "blank lines, comments and what a Windows editor adds are skipped" {
-  expect Plan.parse("\u{feff}# Friday\r\n\r\n \t\r\n easy 1 \r\n  #2+2=4\r\n6+4=4\r\n").rounds
+  expect rounds_in("\u{feff}# Friday\r\n\r\n \t\r\n easy 1 \r\n  #2+2=4\r\n6+4=4\r\n")
     == [:dealt(:easy, 1), own("6+4=4", 1)]
 }
 
-expect Plan.parse("6+4=4\r9*5=18").rounds == [own("6+4=4", 1), own("9×5=18", 1)]
+expect rounds_in("6+4=4\r9*5=18") == [own("6+4=4", 1), own("9×5=18", 1)]
 
 test "a sign can be typed in any of its ways, and spaces beside it don't count" {
-  expect Plan.parse(each("27x2=81", "27*2=81", "27×2=81", "27  x2 =  81")).rounds
-    == [own("27×2=81", 1)]
-  expect Plan.parse(each("9-3=0", "9−3=0")).rounds == [own("9−3=0", 1)]
+  expect rounds_in(each("27x2=81", "27*2=81", "27×2=81", "27  x2 =  81")) == [own("27×2=81", 1)]
+  expect rounds_in(each("9-3=0", "9−3=0")) == [own("9−3=0", 1)]
 }
 
 test "a plan has 1 to 50 rounds" {
   expect refusal(each("", "\n\n", "# Friday\n")) == :no_rounds
-  expect Plan.parse("# a round\n\neasy\n".repeat(50)).rounds.size == 50
+  expect rounds_in("# a round\n\neasy\n".repeat(50)).size == 50
   expect refusal("easy\n".repeat(51)) == :too_many_rounds
 }
 
@@ -105,7 +108,7 @@ test "plus and minus rule out an equation that × or / can repair" {
 
 test "plus and minus leave other lines alone, and the first bad one is still named" {
   text = "# 6 x 7 / 2\nhard 2\n6+4=4\n5-1+6=48"
-  expect Plan.parse(text, plus_minus: true).rounds == Plan.parse(text).rounds
+  expect rounds_in(text, plus_minus: true) == rounds_in(text)
   expect refusal("9*5=18\n2+2=4", plus_minus: true) == :bad_line(1, :ruled_out)
   expect refusal("2+2=4\n9*5=18", plus_minus: true) == :bad_line(1, :already_true)
   expect refusal("\n5+7-1=4\n9*5=18", plus_minus: true) is some(:bad_line(2, :ruled_out_repair(_)))
@@ -168,8 +171,8 @@ test "whatever is typed into an equation, its card has the numbers that were wri
   for at in 0..=equation.size {
     for char in " \t,.'_:#\u{a0}\u{2009}\u{200b}".chars {
       line = "{equation[..at]}{char}{equation[at..]}"
-      plan = Plan.parse(line) catch _ { continue }
-      [:own(puzzle)] = plan.rounds else panic("the line isn't one equation")
+      rounds = rounds_in(line) catch _ { continue }
+      [:own(puzzle)] = rounds else panic("the line isn't one equation")
       expect numbers_in(spell(puzzle.printed)) == numbers_in(line)
     }
   }
@@ -223,7 +226,7 @@ test "however its lines end, a plan keeps every round, and its lines are counted
   }
 
   last_ending = each("", "\n", "\r", "\r\n")
-  expect Plan.parse("{text}medium{last_ending}").rounds == rounds + [Round.dealt(:medium, none)]
+  expect rounds_in("{text}medium{last_ending}") == rounds + [Round.dealt(:medium, none)]
   expect refusal("{text}hard 3{last_ending}") == :bad_line(count + 1, :not_a_round)
 }
 

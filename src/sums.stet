@@ -8,7 +8,7 @@ const operators: [Symbol] = [:plus, :minus, :times, :divide]
 
 // Returns the equations in groups of one kind each. A deck picks a group first, since otherwise
 // the thousands of long sums would crowd out the times table.
-pub fn families(plus_minus: Bool = false) -> List<List<Row>> {
+pub fn families(plus_minus: Bool) -> List<List<Row>> {
   signs = operators.filter(sign => not plus_minus or sign is :plus | :minus)
   var all = signs.map(sign => two_numbers(sign, 1, 9))
   all.append(signs.map(sign => two_numbers(sign, 10, 99)))
@@ -62,14 +62,16 @@ fn digits(number: Number) -> Row {
 }
 
 test "every starting equation is true, and appears once" {
-  all = families().flat_map(family => family)
+  all = families(plus_minus: false).flat_map(family => family)
   expect all.all(sum => arithmetic.judge(sum) == :right)
   expect Set.of(all).size == all.size
   expect all.map(sum => sum.size).max() == 8
-  expect families().all(family => not family.is_empty())
+  expect families(plus_minus: false).all(family => not family.is_empty())
 }
 
 test "plus and minus keep every starting equation that has no other operator" {
   expect families(plus_minus: true).flat_map(family => family)
-    == families().flat_map(family => family).filter(sum => not symbols.has_times_or_divide(sum))
+    == families(plus_minus: false)
+      .flat_map(family => family)
+      .filter(sum => not symbols.has_times_or_divide(sum))
 }

@@ -28,7 +28,7 @@ test "saves each card and the key" with scenarios {
 
 test "a night's cards and sheets are marked with their rounds" with scenarios {
   text = "hard\n6+4=4\neasy 2\nmedium\neasy"
-  puzzles = night.deal(Plan.parse(text), 5)
+  puzzles = night.deal(Plan.parse(text, plus_minus: false), 5)
   with_tool(() => {
     stdout = key.write(puzzles, :round, 5)
     expect run_plan(text, "-s 5 -o quiz") == CommandResult { stdout }
