@@ -6,8 +6,9 @@ import ./deck { Unit }
 import ./folder
 import ./key
 import ./night
-import ./plan { Plan, Refusal }
+import ./plan { Plan }
 import ./puzzle { MoveCount, Puzzle }
+import ./refusal { Refusal }
 import ./repair { Grade }
 import ./tables { TableCount }
 

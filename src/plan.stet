@@ -2,13 +2,14 @@
 import ./arithmetic { judge }
 import ./deck { most_repairs }
 import ./puzzle { MoveCount, Puzzle, are_independent }
+import ./refusal { Fault, Refusal }
 import ./repair { Grade }
 import ./search { is_moves_away }
-import ./symbols { Row, Symbol, has_times_or_divide, is_plus_minus, spell }
+import ./symbols { Row, Symbol, has_times_or_divide, is_plus_minus }
 import ./truth { is_true }
 
-const most_rounds = 50
-const most_symbols = 10
+pub const most_rounds = 50
+pub const most_symbols = 10
 
 // A puzzle for the program to deal, or one that the host wrote. With no `moves`, any will do.
 pub type Round = dealt(grade: Grade, moves: MoveCount?) | own(Puzzle)
@@ -32,23 +33,6 @@ spec fn fits_a_card(round: Round) -> Bool {
 spec fn can_share_a_night(a: Round, b: Round) -> Bool {
   if a is :own(first) and b is :own(second) { are_independent(first, second) } else { true }
 }
-
-// Lines are counted from 1, including those that are skipped.
-pub type Refusal = no_rounds | too_many_rounds | bad_line(line: Int, fault: Fault)
-
-pub type Fault =
-  | not_a_round
-  | space_in_number
-  | ruled_out
-  | too_long
-  | already_true
-  | not_plain
-  | no_repair
-  | arguable(Row)
-  | too_many_repairs(Size)
-  | ruled_out_repair(Row)
-  | same_front(line: Int)
-  | same_answer(line: Int, answer: Row)
 
 pub fn Plan.parse(text: Str, plus_minus: Bool) -> Plan {
   claim if succeeds { result.plus_minus == plus_minus }
@@ -124,15 +108,15 @@ fn check_equation(printed: [Symbol], plus_minus: Bool) -> Puzzle {
   claim if succeeds and plus_minus { result.keeps_to_plus_minus() }
 
   // An equation is only ruled out on request, and for a reason that's true of it.
-  claim (fails Fault.ruled_out) == (plus_minus and not is_plus_minus(printed))
-  claim if fails Fault.ruled_out_repair(answer) {
+  claim (fails Fault.breaks_plus_minus) == (plus_minus and not is_plus_minus(printed))
+  claim if fails Fault.repair_breaks_plus_minus(answer) {
     plus_minus
       and not is_plus_minus(answer)
       and is_true(answer)
       and any moves in 1..=2 { is_moves_away(printed, answer, moves) }
   }
 
-  if plus_minus and has_times_or_divide(printed) { fail Fault.ruled_out }
+  if plus_minus and has_times_or_divide(printed) { fail Fault.breaks_plus_minus }
   if printed.size > most_symbols { fail Fault.too_long }
   checked = Puzzle.with_fewest_moves(printed) catch rejection {
     fail match rejection {
@@ -147,7 +131,7 @@ fn check_equation(printed: [Symbol], plus_minus: Bool) -> Puzzle {
 
   // The key has to list every repair, so one that it can't show rules out the whole puzzle.
   if plus_minus and checked.row_with_times_or_divide() is some(answer) {
-    fail Fault.ruled_out_repair(answer)
+    fail Fault.repair_breaks_plus_minus(answer)
   }
 
   checked
@@ -160,30 +144,4 @@ fn clash(earlier: Round, line: Int, later: Round) -> Fault? {
   (:own(first), :own(second)) = (earlier, later) else return none
   if first.printed == second.printed { return :same_front(line) }
   :same_answer(line, try first.shared_answer(second))
-}
-
-pub fn Refusal.message(self) -> Text {
-  match self {
-    :no_rounds => "the plan has no rounds"
-    :too_many_rounds => "the plan has more than {most_rounds} rounds"
-    :bad_line(line, fault) => "line {line}: {fault.message()}"
-  }
-}
-
-fn Fault.message(self) -> Text {
-  match self {
-    :not_a_round => "it's neither a grade, such as \"hard\" or \"hard 2\", nor an equation"
-    :space_in_number => "a number has a space in it, and an equation takes no number of moves"
-    :ruled_out => "it has × or /, so --plus-minus rules it out"
-    :too_long => "it's too long, with more than {most_symbols} symbols"
-    :already_true => "it's already true"
-    :not_plain => "it breaks the rules for a printed equation: one equals sign, a number on each "
-      + "side of every sign, no leading zero, and a whole number, 0 or more, at every step"
-    :no_repair => "two moves can't fix it"
-    :arguable(row) => "the fewest moves that balance it can make it arguable, as in {spell(row)}"
-    :too_many_repairs(count) => "it has more than four repairs ({count})"
-    :ruled_out_repair(row) => "it has the repair {spell(row)}, so --plus-minus rules it out"
-    :same_front(line) => "it has the same front as line {line}"
-    :same_answer(line, answer) => "it shares the answer {spell(answer)} with line {line}"
-  }
 }

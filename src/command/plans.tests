@@ -114,7 +114,7 @@ test "a bad plan is refused in plain words, and nothing is saved" with scenarios
       ("7/2=3", "line 1: it breaks the rules for a printed equation"),
       ("11+1=88\neasy\n", "line 1: two moves can't fix it"),
       ("5-5=6\n", "line 1: the fewest moves that balance it can make it arguable, as in 5 = 5 = 5"),
-      ("hard 2\n5+6=6\n", "line 2: it has more than four repairs"),
+      ("hard 2\n5+6=6\n", "line 2: it has more than four repairs (5)"),
       ("6+4=4\n6 + 4 = 4\n", "line 2: it has the same front as line 1"),
       ("# Friday\n\neasy\n9*5=18\n\n9 X 5 = 18\n", "line 6: it has the same front as line 4"),
       ("24+32=57\nmedium\n24+35=57\n", "line 3: it shares the answer 24 + 33 = 57 with line 1"),
