@@ -7,6 +7,7 @@ import ./repair { Grade }
 import ./search { is_moves_away }
 import ./symbols { Row, Symbol, has_times_or_divide, is_plus_minus }
 import ./truth { is_true }
+import ./typed
 
 pub const most_rounds = 50
 pub const most_symbols = 10
@@ -38,67 +39,27 @@ pub fn Plan.parse(text: Str, plus_minus: Bool) -> Plan {
   claim if succeeds { result.plus_minus == plus_minus }
 
   var rounds = List<Round>(), line_numbers = List<Int>()
-  for index, written in with_line_feeds(text).lines() {
-    line = written.trim()
-    if line.is_empty() or line.starts_with("#") { continue }
-
-    round = parse_round(line, plus_minus) catch fault { fail Refusal.bad_line(index + 1, fault) }
+  typed.for_each_line(text, (number, line) => {
+    round = make_round(line, plus_minus) catch fault { fail Refusal.bad_line(number, fault) }
     if rounds.size == most_rounds { fail Refusal.too_many_rounds }
     for at, earlier in rounds {
       if clash(earlier, line_numbers[at], round) is some(fault) {
-        fail Refusal.bad_line(index + 1, fault)
+        fail Refusal.bad_line(number, fault)
       }
     }
 
     rounds.push(round)
-    line_numbers.push(index + 1)
-  }
+    line_numbers.push(number)
+  })
 
   if rounds.is_empty() { fail Refusal.no_rounds }
   Plan { rounds, plus_minus }
 }
 
-// Makes each line's ending a line feed, since `lines` doesn't split at a lone carriage return.
-fn with_line_feeds(text: Str) -> Text { text.replace("\r\n", "\n").replace("\r", "\n") }
-
-fn parse_round(line: Str, plus_minus: Bool) -> Round {
-  (word, rest) = line.cut(' ')
-  grade = Grade.from_name(word) else return :own(check_equation(parse_equation(line), plus_minus))
-  moves = rest else return :dealt(grade, none)
-  match moves {
-    "1" => :dealt(grade, 1)
-    "2" => :dealt(grade, 2)
-    else => fail Fault.not_a_round
-  }
-}
-
-// Every character is read before the spaces are judged, since the line may not be an equation.
-fn parse_equation(line: Str) -> Row {
-  var row = Row()
-  for char in line.chars {
-    if char != ' ' { row.push(symbol_typed_as(char) else fail Fault.not_a_round) }
-  }
-
-  if has_space_in_number(line) { fail Fault.space_in_number }
-  row
-}
-
-fn has_space_in_number(line: Str) -> Bool {
-  var follows_digit = false
-  for word in line.words() {
-    if follows_digit and word[0].is_digit() { return true }
-    follows_digit = word[word.size - 1].is_digit()
-  }
-
-  false
-}
-
-fn symbol_typed_as(char: Char) -> Symbol? {
-  match char {
-    '-' => :minus
-    'x' | 'X' | '*' => :times
-    '÷' => :divide
-    else => Symbol.all.first_where(symbol => symbol.glyph == "{char}")
+fn make_round(line: Str, plus_minus: Bool) -> Round {
+  match typed.read_line(line) {
+    :dealt(grade, moves) => :dealt(grade, moves)
+    :equation(printed) => :own(check_equation(printed, plus_minus))
   }
 }
 
