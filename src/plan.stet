@@ -1,16 +1,11 @@
-// Reads a host's plan for a quiz night, which has a line for each round.
-import ./arithmetic { judge }
-import ./deck { most_repairs }
+// A host's plan for a quiz night, which has a line for each round.
 import ./puzzle { MoveCount, Puzzle, are_independent }
 import ./refusal { Fault, Refusal }
 import ./repair { Grade }
-import ./search { is_moves_away }
-import ./symbols { Row, Symbol, has_times_or_divide, is_plus_minus }
-import ./truth { is_true }
 import ./typed
+import ./vetting
 
 pub const most_rounds = 50
-pub const most_symbols = 10
 
 // A puzzle for the program to deal, or one that the host wrote. With no `moves`, any will do.
 pub type Round = dealt(grade: Grade, moves: MoveCount?) | own(Puzzle)
@@ -59,43 +54,8 @@ pub fn Plan.parse(text: Str, plus_minus: Bool) -> Plan {
 fn make_round(line: Str, plus_minus: Bool) -> Round {
   match typed.read_line(line) {
     :dealt(grade, moves) => :dealt(grade, moves)
-    :equation(printed) => :own(check_equation(printed, plus_minus))
+    :equation(printed) => :own(vetting.check_equation(printed, plus_minus))
   }
-}
-
-// The length is checked early, since it's what keeps the arithmetic in range and the search short.
-fn check_equation(printed: [Symbol], plus_minus: Bool) -> Puzzle {
-  claim if succeeds { result.printed == printed }
-  claim if succeeds and plus_minus { result.keeps_to_plus_minus() }
-
-  // An equation is only ruled out on request, and for a reason that's true of it.
-  claim (fails Fault.breaks_plus_minus) == (plus_minus and not is_plus_minus(printed))
-  claim if fails Fault.repair_breaks_plus_minus(answer) {
-    plus_minus
-      and not is_plus_minus(answer)
-      and is_true(answer)
-      and any moves in 1..=2 { is_moves_away(printed, answer, moves) }
-  }
-
-  if plus_minus and has_times_or_divide(printed) { fail Fault.breaks_plus_minus }
-  if printed.size > most_symbols { fail Fault.too_long }
-  checked = Puzzle.with_fewest_moves(printed) catch rejection {
-    fail match rejection {
-      :not_false => if judge(printed) == :right { Fault.already_true } else { Fault.not_plain }
-      :no_repair => Fault.no_repair
-      :arguable_repair(row) => Fault.arguable(row)
-      :fewer_moves => panic("the fewest moves were tried first")
-    }
-  }
-
-  if checked.repairs.size > most_repairs { fail Fault.too_many_repairs(checked.repairs.size) }
-
-  // The key has to list every repair, so one that it can't show rules out the whole puzzle.
-  if plus_minus and checked.row_with_times_or_divide() is some(answer) {
-    fail Fault.repair_breaks_plus_minus(answer)
-  }
-
-  checked
 }
 
 // Says why a round can't follow the earlier one that's on this line.

@@ -1,7 +1,8 @@
 // Why a plan is refused, and how that's put to the host.
 import ./deck { most_repairs }
-import ./plan { most_rounds, most_symbols }
+import ./plan { most_rounds }
 import ./symbols { Row, spell }
+import ./vetting { most_symbols }
 
 const number_words: [Str] = ["no", "one", "two", "three", "four", "five", "six", "seven", "eight"]
 
