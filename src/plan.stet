@@ -2,7 +2,7 @@
 import ./puzzle { MoveCount, Puzzle, are_independent }
 import ./refusal { Fault, Refusal }
 import ./repair { Grade }
-import ./typed
+import ./typed { Request }
 import ./vetting
 
 pub const most_rounds = 50
@@ -30,39 +30,44 @@ spec fn can_share_a_night(a: Round, b: Round) -> Bool {
   if a is :own(first) and b is :own(second) { are_independent(first, second) } else { true }
 }
 
+// A round, and the number of the line that it's on.
+data Entry { line: Int, round: Round }
+
+// Stops at the first fault. Each line is read, vetted, counted and then compared with those above
+// it, which gives the order that's listed in `Fault`.
 pub fn Plan.parse(text: Str, plus_minus: Bool) -> Plan {
   claim if succeeds { result.plus_minus == plus_minus }
 
-  var rounds = List<Round>(), line_numbers = List<Int>()
-  typed.for_each_line(text, (number, line) => {
-    round = make_round(line, plus_minus) catch fault { fail Refusal.bad_line(number, fault) }
-    if rounds.size == most_rounds { fail Refusal.too_many_rounds }
-    for at, earlier in rounds {
-      if clash(earlier, line_numbers[at], round) is some(fault) {
-        fail Refusal.bad_line(number, fault)
-      }
+  var entries = List<Entry>()
+  typed.for_each_line(text, (line, written) => {
+    round = vet(typed.read_line(written), plus_minus) catch fault {
+      fail Refusal.bad_line(line, fault)
     }
 
-    rounds.push(round)
-    line_numbers.push(number)
+    if entries.size == most_rounds { fail Refusal.too_many_rounds }
+    for earlier in entries {
+      if clash(earlier, round) is some(fault) { fail Refusal.bad_line(line, fault) }
+    }
+
+    entries.push(Entry { line, round })
   })
 
-  if rounds.is_empty() { fail Refusal.no_rounds }
-  Plan { rounds, plus_minus }
+  if entries.is_empty() { fail Refusal.no_rounds }
+  Plan { rounds: entries.map(entry => entry.round), plus_minus }
 }
 
-fn make_round(line: Str, plus_minus: Bool) -> Round {
-  match typed.read_line(line) {
+fn vet(request: Request, plus_minus: Bool) -> Round {
+  match request {
     :dealt(grade, moves) => :dealt(grade, moves)
     :equation(printed) => :own(vetting.check_equation(printed, plus_minus))
   }
 }
 
-// Says why a round can't follow the earlier one that's on this line.
-fn clash(earlier: Round, line: Int, later: Round) -> Fault? {
-  claim (result is none) == can_share_a_night(earlier, later)
+// Says why a round can't follow an earlier one.
+fn clash(earlier: Entry, later: Round) -> Fault? {
+  claim (result is none) == can_share_a_night(earlier.round, later)
 
-  (:own(first), :own(second)) = (earlier, later) else return none
-  if first.printed == second.printed { return :same_front(line) }
-  :same_answer(line, try first.shared_answer(second))
+  (:own(first), :own(second)) = (earlier.round, later) else return none
+  if first.printed == second.printed { return :same_front(earlier.line) }
+  :same_answer(earlier.line, try first.shared_answer(second))
 }
