@@ -19,14 +19,6 @@ pub data Order {
   avoided: List<Puzzle> = [],  // Nothing that's dealt shares a front or an answer with these.
 }
 
-// What a deck's puzzles are called, on their cards and in the key.
-pub table Unit | word: Str {
-  card         | "Card"
-  round        | "Round"
-}
-
-pub fn Unit.label(self, number: Int) -> Text { "{@word} {number}" }
-
 // Every true equation was tried, and they gave only this many puzzles.
 pub data RanOut { made: Size }
 

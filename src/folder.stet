@@ -3,9 +3,8 @@ import io
 import markup
 import system
 import ./card
-import ./deck { Unit }
 import ./key
-import ./puzzle { Puzzle }
+import ./printout { Printout }
 import ./sheet { Side, cards_per_sheet }
 import ./tables { TableCount }
 
@@ -18,7 +17,7 @@ pub NotEmpty is Shown {
 
 // The folder has to be new or empty, so that an old deck's cards are never lost, or left beside a
 // key that isn't theirs. The key is saved last, so a folder that has one is complete.
-pub fn save_deck(folder: Path, puzzles: [Puzzle], unit: Unit, seed: u64, table_count: TableCount?) {
+pub fn save_deck(folder: Path, printout: Printout, table_count: TableCount?) {
   io.make_folders(folder)
   check_empty(folder)
 
@@ -26,15 +25,15 @@ pub fn save_deck(folder: Path, puzzles: [Puzzle], unit: Unit, seed: u64, table_c
   _lock = lock_if_supported(folder)
   check_empty(folder)
 
-  for first in 0..puzzles.size by cards_per_sheet {
-    for side in Side.all { save_side(folder, puzzles, first, side, unit, seed) }
+  for first in 0..printout.puzzles.size by cards_per_sheet {
+    for side in Side.all { save_side(folder, printout, first, side) }
   }
 
   if table_count is some(count) {
-    for index, puzzle in puzzles { save_tables(folder, puzzle, index + 1, count, seed) }
+    for index in 0..printout.puzzles.size { save_tables(folder, printout, index, count) }
   }
 
-  io.save_new("{folder}/key.txt", key.write(puzzles, unit, seed))
+  io.save_new("{folder}/key.txt", key.write(printout))
 }
 
 fn check_empty(folder: Path) {
@@ -48,21 +47,24 @@ fn lock_if_supported(folder: Path) -> io.Lock? {
 }
 
 // Saves one side of a sheet, and of each card on it. `first` is where the sheet starts in the deck.
-fn save_side(folder: Path, puzzles: [Puzzle], first: Size, side: Side, unit: Unit, seed: u64) {
+fn save_side(folder: Path, printout: Printout, first: Size, side: Side) {
   var faces = List<Html>()
-  for index, puzzle in puzzles[first..].first_items(cards_per_sheet) {
+  for index, puzzle in printout.puzzles[first..].first_items(cards_per_sheet) {
     number = first + index + 1
     face = match side {
-      :front => card.front(puzzle, unit.label(number), seed)
-      :back => card.back(puzzle, unit.label(number), seed)
+      :front => card.front(puzzle, printout.label(first + index), printout.seed)
+      :back => card.back(puzzle, printout.label(first + index), printout.seed)
     }
 
-    io.save_new("{folder}/{file_name("card", number, puzzles.size, side)}", card.svg_file(face))
+    io.save_new(
+      "{folder}/{file_name("card", number, printout.puzzles.size, side)}",
+      card.svg_file(face),
+    )
     faces.push(face)
   }
 
   page = first / cards_per_sheet + 1
-  last_page = puzzles.size.ceil_div(cards_per_sheet)
+  last_page = printout.puzzles.size.ceil_div(cards_per_sheet)
   io.save_new("{folder}/{file_name("sheet", page, last_page, side)}", sheet.svg_file(faces, side))
 }
 
@@ -71,8 +73,8 @@ fn file_name(kind: Str, number: Int, last: Int, side: Side) -> Text {
   "{kind}-{number.zero_pad(max("{last}".size, 3))}-{side.name}.svg"
 }
 
-fn save_tables(folder: Path, puzzle: Puzzle, round: Int, count: TableCount, seed: u64) {
-  for index, svg in tables.sheets(puzzle, round, count, seed) {
-    io.save_new("{folder}/round-{round.zero_pad(2)}-tables-{(index + 1).zero_pad(2)}.svg", svg)
+fn save_tables(folder: Path, printout: Printout, index: Size, count: TableCount) {
+  for page, svg in tables.sheets(printout, index, count) {
+    io.save_new("{folder}/round-{(index + 1).zero_pad(2)}-tables-{(page + 1).zero_pad(2)}.svg", svg)
   }
 }

@@ -1,6 +1,7 @@
 import system { FakeDisk }
 import tasks
 import ./helpers { row }
+import ./puzzle { Puzzle }
 
 // This has room for a sheet or two, so that a large deck's save soon stops.
 fn small_disk() -> FakeDisk {
@@ -11,7 +12,9 @@ fn small_disk() -> FakeDisk {
 
 with Fs, Disk, FileInfo, FileControl = small_disk()
 
-fn deck_of(count: Int) -> List<Puzzle> { List.filled(count, Puzzle.check(row("6+4=4"), 1)) }
+fn deck_of(count: Int, seed: u64 = 1) -> Printout {
+  Printout { puzzles: List.filled(count, Puzzle.check(row("6+4=4"), 1)), unit: :card, seed }
+}
 
 test "a name's number is as wide as the last card's or the last sheet's, and at least three" {
   (count, first_card, first_sheet) = each(
@@ -26,7 +29,7 @@ test "a name's number is as wide as the last card's or the last sheet's, and at 
     (39_997, "00001", "00001"),
   )
 
-  expect save_deck("quiz", deck_of(count), :card, 1, none) fails io.Error { reason: :full, .. }
+  expect save_deck("quiz", deck_of(count), none) fails io.Error { reason: :full, .. }
   for side in ["front", "back"] {
     expect Fs.files.has("quiz/card-{first_card}-{side}.svg")
     expect Fs.files.has("quiz/sheet-{first_sheet}-{side}.svg")
@@ -38,7 +41,7 @@ test "saves at once don't mix their decks, even if their files' names differ" {
   decks: [(u64, Int)] = [(111_111, 1), (222_222, 1000), (333_333, 10_000)]
   simulate(only: [], () => {
     _ = tasks.map(decks, ((seed, count)) => {
-      save_deck("quiz", deck_of(count), :card, seed, none) catch _ {}
+      save_deck("quiz", deck_of(count, seed), none) catch _ {}
     })
   })
 
@@ -50,11 +53,11 @@ test "saves at once don't mix their decks, even if their files' names differ" {
 test "a folder that another run has begun to fill is refused without waiting for it" {
   Fs.files["quiz/card-001-front.svg"] = []
   _lock = io.lock("quiz/")
-  expect save_deck("quiz", deck_of(1), :card, 1, none) fails NotEmpty { .. }
+  expect save_deck("quiz", deck_of(1), none) fails NotEmpty { .. }
 }
 
 test "a deck can be saved on a disk that has no locks" {
   Fs.has_flock = false
-  save_deck("quiz", deck_of(1), :card, 1, none)
+  save_deck("quiz", deck_of(1), none)
   expect Fs.files.has("quiz/key.txt")
 }

@@ -1,5 +1,5 @@
 // The host's key, which lists every repair of every puzzle.
-import ./deck { Unit }
+import ./printout { Printout }
 import ./puzzle { Puzzle }
 import ./repair { Move }
 import ./symbols { Symbol, spell }
@@ -9,9 +9,10 @@ const ordinals: [Str] = [
   "first", "second", "third", "fourth", "fifth", "sixth", "seventh", "eighth", "ninth",
 ]
 
-pub fn write(puzzles: [Puzzle], unit: Unit, seed: u64) -> Text {
-  var text = "Move One Matchstick: the key to deck {seed}\n"
-  for index, puzzle in puzzles { text.add("\n{entry(unit.label(index + 1), puzzle)}") }
+pub fn write(printout: Printout) -> Text {
+  var text = "Move One Matchstick: the key to deck {printout.seed}\n"
+  for index, puzzle in printout.puzzles { text.add("\n{entry(printout.label(index), puzzle)}") }
+
   text
 }
 

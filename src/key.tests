@@ -4,7 +4,7 @@ import ./host
 
 test "the key has every repair, and says which sticks move" {
   puzzles = [Puzzle.check(row("6+4=4"), 1), Puzzle.check(row("3+3=8"), 1)]
-  expect write(puzzles, :card, 7) == """
+  expect write(Printout { puzzles, unit: :card, seed: 7 }) == """
     Move One Matchstick: the key to deck 7
 
     Card 1: 6 + 4 = 4  (move 1 of 18 matches; easy, 1 point)
@@ -20,7 +20,7 @@ test "the key has every repair, and says which sticks move" {
 
 test "the key gives both moves of a third and a fourth repair" {
   puzzles = [Puzzle.check(row("5+7−1=4"), 2), Puzzle.check(row("9×5−2=9"), 2)]
-  expect write(puzzles, :card, 0) == """
+  expect write(Printout { puzzles, unit: :card, seed: 0 }) == """
     Move One Matchstick: the key to deck 0
 
     Card 1: 5 + 7 − 1 = 4  (move 2 of 19 matches; medium, 3 points)
@@ -45,13 +45,14 @@ test "each of the longest dealt row's six digits has its own name" {
 test "a host's own equation can have more of one digit" {
   expect [7, 8, 9].map(column => name_symbol(row("1=11111111"), column)).join(", ")
     == "the seventh 1, the eighth 1, the ninth 1"
-  expect write([Puzzle.with_fewest_moves(row("6×666666=6"))], :card, 1).lines().last()
+  puzzles = [Puzzle.with_fewest_moves(row("6×666666=6"))]
+  expect write(Printout { puzzles, unit: :card, seed: 1 }).lines().last()
     == "  0 × 666666 = 0   middle of the first 6 → its upper right; middle of the eighth 6 → its upper right"
 }
 
 test "a host who follows a large key's words makes every answer of every card" {
   puzzles = deck.deal(deck.Order { count: 500, seed: 2 })
-  entries = host.read_key(write(puzzles, :card, 2))
+  entries = host.read_key(write(Printout { puzzles, unit: :card, seed: 2 }))
   expect entries.size == puzzles.size
   for index, found in entries {
     host.check_entry(found, index + 1)

@@ -2,11 +2,12 @@
 import cli
 import io
 import system
-import ./deck { Unit }
+import ./deck
 import ./folder
 import ./key
 import ./night
 import ./plan { Plan }
+import ./printout { Printout, Unit }
 import ./puzzle { MoveCount, Puzzle }
 import ./refusal { Refusal }
 import ./repair { Grade }
@@ -82,13 +83,14 @@ fn main() -> u8 {
   }
 
   unit: Unit = if options.plan is none { :card } else { :round }
+  printout = Printout { puzzles, unit, seed }
   if options.out is some(out) {
-    folder.save_deck(out.path(), puzzles, unit, seed, options.tables) catch e {
+    folder.save_deck(out.path(), printout, options.tables) catch e {
       return io.report(3, "matchsticks: {e}")
     }
   }
 
-  io.with_stdout(add => add(key.write(puzzles, unit, seed))) catch e {
+  io.with_stdout(add => add(key.write(printout))) catch e {
     return io.report(3, "matchsticks: {e}")
   }
 

@@ -1,12 +1,13 @@
 import ./eye
 import ./helpers { row }
+import ./puzzle { Puzzle }
 
 test "however many tables there are, each gets the puzzle once, in order, with no answer" {
   set_time_limit(120s)
   count = each(1..=99)
-  puzzle = Puzzle.check(row("6+4=4"), 1)
+  puzzles = [Puzzle.check(row("9×5=18"), 1), Puzzle.check(row("6+4=4"), 1)]
   var table = 0
-  for index, svg in sheets(puzzle, 2, count, 7) {
+  for index, svg in sheets(Printout { puzzles, unit: :round, seed: 7 }, 1, count) {
     cards = eye.cut_into_cards(svg)
     expect 1 <= cards.size == min(4, count - 4 * index)
     for at, face in cards {

@@ -5,6 +5,7 @@ import ../helpers
 import ../host
 import ../key
 import ../main { with_tool }
+import ../printout { Printout }
 
 test "prints the example in README.md" with scenarios {
   stdout = """
@@ -32,7 +33,7 @@ test "prints the key to the deck that the options describe" with scenarios {
   puzzles = deck.deal(deck.Order { count: 3, seed: 5, moves: 2, grade: :hard })
   with_tool(() => {
     expect run_command("-n 3 -s 5 -m 2 -g hard")
-      == CommandResult { stdout: key.write(puzzles, :card, 5) }
+      == CommandResult { stdout: key.write(Printout { puzzles, unit: :card, seed: 5 }) }
   })
 }
 
@@ -41,7 +42,7 @@ test "--plus-minus goes with a count, moves and a grade, and its seed makes it a
   puzzles = deck.deal(deck.Order { count: 9, seed: 5, moves: 1, grade: :hard, plus_minus: true })
   with_tool(() => {
     expect run_command("--plus-minus -n 9 -s 5 -m 1 -g hard")
-      == CommandResult { stdout: key.write(puzzles, :card, 5) }
+      == CommandResult { stdout: key.write(Printout { puzzles, unit: :card, seed: 5 }) }
   })
 }
 

@@ -8,15 +8,16 @@ import ../key
 import ../main { has_quiz_folder, run_plan, with_tool }
 import ../night
 import ../plan { Plan }
+import ../printout { Printout }
 import ../puzzle { Puzzle }
 import ../tables
 
 test "saves each card and the key" with scenarios {
   puzzles = deck.deal(deck.Order { count: 10, seed: 5 })
+  stdout = key.write(Printout { puzzles, unit: :card, seed: 5 })
   with_tool(() => {
-    expect run_command("-n 10 -s 5 -o quiz")
-      == CommandResult { stdout: key.write(puzzles, :card, 5) }
-    expect read_file("quiz/key.txt") == key.write(puzzles, :card, 5)
+    expect run_command("-n 10 -s 5 -o quiz") == CommandResult { stdout }
+    expect read_file("quiz/key.txt") == stdout
     for index, puzzle in puzzles {
       name = "quiz/card-{(index + 1).zero_pad(3)}"
       expect read_file("{name}-front.svg")
@@ -30,7 +31,7 @@ test "a night's cards and sheets are marked with their rounds" with scenarios {
   text = "hard\n6+4=4\neasy 2\nmedium\neasy"
   puzzles = night.deal(Plan.parse(text, plus_minus: false), 5)
   with_tool(() => {
-    stdout = key.write(puzzles, :round, 5)
+    stdout = key.write(Printout { puzzles, unit: :round, seed: 5 })
     expect run_plan(text, "-s 5 -o quiz") == CommandResult { stdout }
     expect has_quiz_folder() and read_file("quiz/key.txt") == stdout
     for index, puzzle in puzzles {
@@ -115,11 +116,12 @@ test "five tables take two sheets a round" with scenarios {
   with_tool(() => {
     expect run_plan("120+30=160\r\n9*5=18\r\n5 + 7 = 2", "--seed 3 --tables 5 --out night")
       == CommandResult { stdout }
-    for index, entry in host.read_key(stdout) {
+    puzzles = host.read_key(stdout).map(entry => Puzzle.check(entry.printed, 1))
+    printout = Printout { puzzles, unit: :round, seed: 3 }
+    for index in 0..3 {
       name = "night/round-0{index + 1}-tables"
-      puzzle = Puzzle.check(entry.printed, 1)
       expect [read_file("{name}-01.svg"), read_file("{name}-02.svg")][..]
-        == tables.sheets(puzzle, index + 1, 5, 3).map(svg => some(svg))
+        == tables.sheets(printout, index, 5).map(svg => some(svg))
       expect read_file("{name}-03.svg") is none
     }
 
