@@ -5,7 +5,7 @@ import system
 import ./card
 import ./key
 import ./printout { Printout }
-import ./sheet { Side, cards_per_sheet }
+import ./sheet { Side }
 import ./tables { TableCount }
 
 // `first_name` comes first by character code, of all that the folder has, hidden or not.
@@ -19,21 +19,25 @@ pub NotEmpty is Shown {
 // key that isn't theirs. The key is saved last, so a folder that has one is complete.
 pub fn save_deck(folder: Path, printout: Printout, table_count: TableCount?) {
   io.make_folders(folder)
-  check_empty(folder)
+  _lock = lock_empty_folder(folder)
 
-  // Runs that both found it empty take turns, so the second finds the first's cards.
-  _lock = lock_if_supported(folder)
-  check_empty(folder)
-
-  for first in 0..printout.puzzles.size by cards_per_sheet {
-    for side in Side.all { save_side(folder, printout, first, side) }
+  for page in 0..sheet.pages_for(printout.puzzles.size) {
+    for side in Side.all { save_side(folder, printout, page, side) }
   }
 
-  if table_count is some(count) {
-    for index in 0..printout.puzzles.size { save_tables(folder, printout, index, count) }
-  }
-
+  if table_count is some(count) { save_tables(folder, printout, count) }
   io.save_new("{folder}/key.txt", key.write(printout))
+}
+
+// Returns none on a disk that has no locks.
+fn lock_empty_folder(folder: Path) -> io.Lock? {
+  // A folder that another run has begun to fill is refused now, and not after waiting for that run.
+  check_empty(folder)
+  lock = lock_if_supported(folder)
+
+  // Runs that both found it empty take turns, so the second finds the first's cards here.
+  check_empty(folder)
+  lock
 }
 
 fn check_empty(folder: Path) {
@@ -46,35 +50,40 @@ fn lock_if_supported(folder: Path) -> io.Lock? {
   io.lock(folder) catch io.Error { reason: :unsupported, .. } { return none }
 }
 
-// Saves one side of a sheet, and of each card on it. `first` is where the sheet starts in the deck.
-fn save_side(folder: Path, printout: Printout, first: Size, side: Side) {
+// Saves one side of each card on a sheet, and then that side of the sheet.
+fn save_side(folder: Path, printout: Printout, page: Size, side: Side) {
   var faces = List<Html>()
-  for index, puzzle in printout.puzzles[first..].first_items(cards_per_sheet) {
-    number = first + index + 1
-    face = match side {
-      :front => card.front(puzzle, printout.label(first + index), printout.seed)
-      :back => card.back(puzzle, printout.label(first + index), printout.seed)
-    }
-
-    io.save_new(
-      "{folder}/{file_name("card", number, printout.puzzles.size, side)}",
-      card.svg_file(face),
-    )
+  for index in sheet.cards_on(page, printout.puzzles.size) {
+    face = printout.face(index, side)
+    io.save_new("{folder}/{card_name(printout, index, side)}", card.svg_file(face))
     faces.push(face)
   }
 
-  page = first / cards_per_sheet + 1
-  last_page = printout.puzzles.size.ceil_div(cards_per_sheet)
-  io.save_new("{folder}/{file_name("sheet", page, last_page, side)}", sheet.svg_file(faces, side))
+  io.save_new("{folder}/{sheet_name(printout, page, side)}", sheet.svg_file(faces, side))
 }
 
-// Every number is as wide as the last, so that the names sort in order.
-fn file_name(kind: Str, number: Int, last: Int, side: Side) -> Text {
-  "{kind}-{number.zero_pad(max("{last}".size, 3))}-{side.name}.svg"
-}
-
-fn save_tables(folder: Path, printout: Printout, index: Size, count: TableCount) {
-  for page, svg in tables.sheets(printout, index, count) {
-    io.save_new("{folder}/round-{(index + 1).zero_pad(2)}-tables-{(page + 1).zero_pad(2)}.svg", svg)
+fn save_tables(folder: Path, printout: Printout, count: TableCount) {
+  for index in 0..printout.puzzles.size {
+    for page, svg in tables.sheets(printout, index, count) {
+      io.save_new("{folder}/{tables_name(index, page)}", svg)
+    }
   }
+}
+
+fn card_name(printout: Printout, index: Size, side: Side) -> Text {
+  "card-{sortable_number(index, printout.puzzles.size)}-{side.name}.svg"
+}
+
+fn sheet_name(printout: Printout, page: Size, side: Side) -> Text {
+  "sheet-{sortable_number(page, sheet.pages_for(printout.puzzles.size))}-{side.name}.svg"
+}
+
+// Two digits are enough for any night's rounds, and for any round's sheets.
+fn tables_name(index: Size, page: Size) -> Text {
+  "round-{(index + 1).zero_pad(2)}-tables-{(page + 1).zero_pad(2)}.svg"
+}
+
+// Counts from 001. Every number is as wide as the last, so that the names sort in order.
+fn sortable_number(index: Size, count: Size) -> Text {
+  (index + 1).zero_pad(max("{count}".size, 3))
 }

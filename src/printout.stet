@@ -1,5 +1,8 @@
 // A deck or a night that's ready to print. Its cards, sheets and key are all made from this.
+import markup
+import ./card
 import ./puzzle { Puzzle }
+import ./sheet { Side }
 
 pub data Printout { puzzles: List<Puzzle>, unit: Unit, seed: u64 }
 
@@ -11,3 +14,10 @@ pub table Unit | word: Str {
 
 // Names the puzzle at this index, so the first is "Card 1" or "Round 1".
 pub fn Printout.label(self, index: Size) -> Text { "{@unit.word} {index + 1}" }
+
+pub fn Printout.face(self, index: Size, side: Side) -> Html {
+  match side {
+    :front => card.front(@puzzles[index], @label(index), @seed)
+    :back => card.back(@puzzles[index], @label(index), @seed)
+  }
+}

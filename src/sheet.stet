@@ -9,6 +9,14 @@ const height = 2100
 
 pub type Side = front | back
 
+pub fn pages_for(card_count: Size) -> Size { card_count.ceil_div(cards_per_sheet) }
+
+// Lists the indexes of a deck's cards that go on this page, where the first page is 0.
+pub fn cards_on(page: Size, card_count: Size) -> List<Size> {
+  first = page * cards_per_sheet
+  List.filled_by(min(cards_per_sheet, card_count - first), at => first + at)
+}
+
 // A sheet is turned over from left to right, so its back has the columns swapped.
 fn corner(index: Size, side: Side) -> (Int, Int) {
   column = match side {
