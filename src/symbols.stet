@@ -40,6 +40,9 @@ pub type Row = List<Symbol>
 
 pub fn Symbol.is_digit(self) -> Bool { Int(self) <= 9 }
 
+// Whether this is a digit's position, and not a sign's. An 8 has a stick in every one of them.
+pub fn Slot.is_in_a_digit(self) -> Bool { Symbol.eight.slots.has(self) }
+
 // Counts the sticks that this symbol has in positions where `other` has none.
 pub fn Symbol.sticks_not_in(self, other: Symbol) -> Int {
   @slots.count(slot => not other.slots.has(slot))

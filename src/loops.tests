@@ -1,6 +1,7 @@
 import ./eye
 import ./picture { draw_moves }
 import ./repair { Repair }
+import ./symbols { Symbol }
 
 fn distance(a: [F64], b: [F64]) -> F64 { vec2(a[0] - b[0], a[1] - b[1]).length() }
 
