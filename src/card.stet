@@ -8,11 +8,11 @@ import ./symbols { Symbol, spell }
 pub const width = 1480
 pub const height = 1050
 
-// With more symbols than this in half a card's width, a match would be less than 4 mm long.
-const most_in_half_width = 9
+// What's left clear at each side, for the frame.
+const margin = 90
 
 // A part of a face, which by default is as wide as the frame allows.
-data Area { x: Int = 90, y: Int, across: Int = 1300, down: Int }
+data Area { x: Int = margin, y: Int, across: Int = width - 2 * margin, down: Int }
 
 // Wraps a drawing as an SVG file that prints at its true size. Without the page rule, a browser
 // would shrink it to fit upright paper. Html forbids <style> in <svg>, so the wrapper is plain
@@ -52,16 +52,15 @@ pub fn front(puzzle: Puzzle, label: Str, seed: u64) -> Html {
 // Shows every repair's moves. A lone repair leaves room to show its answer in matches too.
 pub fn back(puzzle: Puzzle, label: Str, seed: u64) -> Html {
   count = puzzle.repairs.size
+  layout = layout_for(count, puzzle.printed.size)
   var parts: List<Html> = [blank(label, seed)]
-  is_stacked = count > 2 and puzzle.printed.size > most_in_half_width
-  heading = if is_stacked { small_heading } else { large_heading }
   for index, repair in puzzle.repairs {
-    area = if is_stacked { stacked_area(index, count) } else { repair_area(index, count) }
-    parts.push(show_repair(puzzle.printed, repair, area, heading))
+    parts.push(show_repair(puzzle.printed, repair, layout.repairs[index], layout.heading))
   }
 
-  if puzzle.repairs is [only] {
-    parts.push(panel(picture.draw_answer(only), only.answer.size, Area { y: 586, down: 320 }))
+  if layout.answer is some(area) {
+    only = puzzle.repairs[0]
+    parts.push(panel(picture.draw_answer(only), only.answer.size, area))
   }
 
   caption = if count == 1 {
@@ -76,31 +75,59 @@ pub fn back(puzzle: Puzzle, label: Str, seed: u64) -> Html {
     """
 }
 
-// Several repairs share two lines, of one or two each.
-fn repair_area(index: Size, count: Size) -> Area {
-  if count == 1 { return Area { y: 86, down: 490 } }
-  upper = count / 2
-  (y, at, beside) = if index < upper {
-    (86, index, upper)
-  } else {
-    (498, index - upper, count - upper)
-  }
+// All that a back has for its repairs, between the top of the frame and the caption.
+const back_space = Area { y: 86, down: 820 }
 
-  pitch = 1310 / beside
-  Area { x: 90 + at * pitch, y, across: pitch - 10, down: 408 }
-}
+// The gap between two pictures. Above a heading, whose type brings its own space, it's narrower.
+const gap = 10
+const gap_above_heading = 4
 
-// The repairs of a longer row get a line each.
-fn stacked_area(index: Size, count: Size) -> Area {
-  pitch = 824 / count
-  Area { y: 86 + index * pitch, down: pitch - 4 }
-}
+// The height of a lone answer's picture. It needs less than a repair's, with no heading or arrows.
+const answer_height = 320
+
+// With more symbols than this in half a card's width, a match would be less than 4 mm long.
+const most_in_half_width = 9
 
 // The size of an answer's type, and the room that it takes.
 data Heading { size: Int, down: Int }
 
 const large_heading = Heading { size: 62, down: 76 }
 const small_heading = Heading { size: 40, down: 50 }
+
+// How a back shares out its space: an area for each repair, and perhaps one for a lone answer.
+data Layout { heading: Heading, repairs: List<Area>, answer: Area? = none }
+
+fn layout_for(repair_count: Size, columns: Size) -> Layout {
+  if repair_count == 1 {
+    (above, below) = back_space.split_off_bottom(answer_height)
+    Layout { heading: large_heading, repairs: [above], answer: below }
+  } else if repair_count > 2 and columns > most_in_half_width {
+    // These rows are too long to go side by side, so each gets a line.
+    Layout { heading: small_heading, repairs: back_space.lines(repair_count) }
+  } else {
+    // Two lines have one or two repairs each, and the lower one takes any odd one.
+    lines = back_space.lines(2)
+    upper = repair_count / 2
+    repairs = lines[0].side_by_side(upper) + lines[1].side_by_side(repair_count - upper)
+    Layout { heading: large_heading, repairs }
+  }
+}
+
+fn Area.split_off_bottom(self, down: Int) -> (Area, Area) {
+  (Area { ..self, down: @down - down - gap }, Area { ..self, y: @y + @down - down, down })
+}
+
+// Cuts it into equal parts, from top to bottom.
+fn Area.lines(self, count: Size) -> List<Area> {
+  pitch = (@down + gap_above_heading) / count
+  List.filled_by(count, at => Area { ..self, y: @y + at * pitch, down: pitch - gap_above_heading })
+}
+
+// Cuts it into equal parts, from left to right.
+fn Area.side_by_side(self, count: Size) -> List<Area> {
+  pitch = (@across + gap) / count
+  List.filled_by(count, at => Area { ..self, x: @x + at * pitch, across: pitch - gap })
+}
 
 // Writes the answer above a picture of its moves.
 fn show_repair(printed: [Symbol], repair: Repair, area: Area, heading: Heading) -> Html {
