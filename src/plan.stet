@@ -40,6 +40,16 @@ pub fn Plan.parse(text: Str, plus_minus: Bool) -> Plan {
 
   var entries = List<Entry>()
   typed.for_each_line(text, (line, written) => {
+    invariant entries.size <= most_rounds
+    invariant every entry in entries { fits_a_card(entry.round) }
+    invariant every entry in entries {
+      if plus_minus and entry.round is :own(puzzle) { puzzle.keeps_to_plus_minus() }
+    }
+
+    invariant every later in 0..entries.size {
+      every earlier in 0..later { can_share_a_night(entries[earlier].round, entries[later].round) }
+    }
+
     round = vet(typed.read_line(written), plus_minus) catch fault {
       fail Refusal.bad_line(line, fault)
     }
