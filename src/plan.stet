@@ -40,14 +40,19 @@ pub fn Plan.parse(text: Str, plus_minus: Bool) -> Plan {
 
   var entries = List<Entry>()
   typed.for_each_line(text, (line, written) => {
+    // The lines so far keep to the limits that are claimed of a Plan.
     invariant entries.size <= most_rounds
     invariant every entry in entries { fits_a_card(entry.round) }
+
+    // They keep to the other two claims as well: on plus and minus, and on clashes.
     invariant every entry in entries {
       if plus_minus and entry.round is :own(puzzle) { puzzle.keeps_to_plus_minus() }
     }
 
     invariant every later in 0..entries.size {
-      every earlier in 0..later { can_share_a_night(entries[earlier].round, entries[later].round) }
+      every earlier in 0..later {
+        can_share_a_night(entries[earlier].round, entries[later].round)
+      }
     }
 
     round = vet(typed.read_line(written), plus_minus) catch fault {
