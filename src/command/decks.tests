@@ -17,6 +17,7 @@ test "prints the example in README.md" with scenarios {
     """
   with_tool(() => {
     expect run_command("--seed 7 --count 1") == CommandResult { stdout }
+    expect run_command("--seed 7 --count 1 --out quiz") == CommandResult { stdout }
   })
 }
 

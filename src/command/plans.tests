@@ -2,6 +2,28 @@
 import server/scenarios { CommandResult, run_command, write_file }
 import ../main { expect_refusal, run_plan, with_tool }
 
+test "prints the night in README.md" with scenarios {
+  plan = "# Blank lines, and lines like this one, are skipped.\neasy\n6+4=4\nhard 2\n"
+  stdout = """
+    Move One Matchstick: the key to deck 7
+
+    Round 1: 43 + 12 = 36  (move 2 of 31 matches; easy, 2 points)
+      43 + 13 = 56   lower left of the 2 → its lower right; upper right of the second 3 → its upper left
+      49 − 13 = 36   lower left of the 2 → its lower right; upright of the + → upper left of the first 3
+
+    Round 2: 6 + 4 = 4  (move 1 of 18 matches; easy, 1 point)
+      0 + 4 = 4   middle of the 6 → its upper right
+      8 − 4 = 4   upright of the + → upper right of the 6
+
+    Round 3: 5 × 2 = 5  (move 2 of 19 matches; hard, 5 points)
+      6 / 2 = 3   upper left of the second 5 → its upper right; falling diagonal of the × → lower left of the first 5
+
+    """
+  with_tool(() => {
+    expect run_plan(plan, "--seed 7 --tables 5 --out night") == CommandResult { stdout }
+  })
+}
+
 test "a night's key has the plan's equations as rounds, in its order" with scenarios {
   stdout = """
     Move One Matchstick: the key to deck 7
